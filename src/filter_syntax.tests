@@ -1,7 +1,5 @@
+import ./samples { date, orders }
 import ./value { Row }
-
-fn orders() -> Schema { Schema.parse("id:int, who:text, day:date") }
-fn date(text: Str) -> Value { Kind.date.parse(text) else panic("that's a date") }
 
 // Returns the ids of the sample rows that match.
 fn matching(text: Str) -> Text {
