@@ -66,3 +66,14 @@ pub fn Filter.negated(self) -> Filter {
     :either(left, right) => :both(left.negated(), right.negated())
   }
 }
+
+pub fn Filter.to_text(self, names: [Text]) -> Text {
+  match self {
+    :constant(answer) => "{answer}"
+    :compare(column, comparison, value) => "{names[column]} {comparison.symbol} {value.literal()}"
+    :is_null(column) => "{names[column]} is null"
+    :is_not_null(column) => "{names[column]} is not null"
+    :both(left, right) => "{left.to_text(names)} and {right.to_text(names)}"
+    :either(left, right) => "({left.to_text(names)} or {right.to_text(names)})"
+  }
+}

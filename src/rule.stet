@@ -16,7 +16,15 @@ pub data Rule { terms: List<Term> }
 // A key has one value for each term of its rule.
 pub type GroupKey = List<Value>
 
+pub spec fn is_key_of(key: [Value], terms: [Term], row: [Value]) -> Bool {
+  key.size == terms.size and every at, term in terms {
+    term.column < row.size and key[at] == term.transform.apply(row[term.column])
+  }
+}
+
 pub fn Rule.key_of(self, row: [Value]) -> GroupKey {
+  claim is_key_of(result, @terms, row)
+
   @terms.map(term => term.transform.apply(row[term.column]))
 }
 

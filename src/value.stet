@@ -45,6 +45,15 @@ pub fn Value.to_text(self) -> Text {
   }
 }
 
+// The value as it's written in a filter.
+pub fn Value.literal(self) -> Text {
+  match self {
+    :null => "null"
+    :text(text) => "'{text.replace("'", "''")}'"
+    :int(_) | :date(_) => @to_text()
+  }
+}
+
 test "a value's text reads back" (value: Value) {
   kind: Kind = match value {
     :null => return
