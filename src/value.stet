@@ -1,9 +1,11 @@
 // The values in a table's cells.
+import bytes { Bytes }
 import time
 
 pub type Kind = int | text | date
 
 pub type Value = null | int(Int) | text(Text) | date(time.Date)
+pub Value is Bytes { is_saved = true }
 
 // A row has one value for each column, in the schema's order.
 pub type Row = List<Value>

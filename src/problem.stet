@@ -1,0 +1,4 @@
+// The ways that a command can fail, apart from a failed file operation. Each holds its message.
+pub type Problem =
+  | invalid(Text)  // An argument or an input row is wrong.
+  | damaged(Text)  // One of the table's files isn't as it was written.
