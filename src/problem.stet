@@ -2,3 +2,4 @@
 pub type Problem =
   | invalid(Text)  // An argument or an input row is wrong.
   | damaged(Text)  // One of the table's files isn't as it was written.
+  | unsure(Text)   // The disk failed just as the job committed, so it may have or may not.

@@ -1,0 +1,65 @@
+import system { FakeDisk }
+import uuid { Uuid }
+import ./manifest { Job }
+import ./row_files { RowFile }
+import ./rule { Rule }
+import ./samples { date, orders }
+import ./skipping { Group }
+
+with Fs, Disk, FileInfo, FileControl = FakeDisk.new()
+
+fn job(id: u64) -> Job { Job { id: Uuid { high: 0, low: id }, label: "two\nlines" } }
+
+fn create_table() -> Snapshot {
+  rule = Rule.parse("id, who, day", orders())
+  empty = Snapshot { number: 1, schema: orders(), rule, full_size: 100, files: [] }
+  create("t", Manifest.first(empty, job(0), Clock.now()))
+  empty
+}
+
+fn appending(previous: Snapshot, job_id: u64) -> Manifest {
+  group = Group { rule: previous.rule, key: [:int(Int.min_value()), :null, date("2027-01-06")] }
+  file = RowFile { name: "file-{job_id}", group, row_count: 1, size: 1, checksum: 0 }
+  Manifest.after(previous, Change { action: :append, inserted: [file] }, job(job_id), Clock.now())
+}
+
+test "only the first job to claim a number gets it" {
+  empty = create_table()
+  expect try_claim("t", appending(empty, 1))
+  expect not try_claim("t", appending(empty, 2))
+  expect load("t", none).files.map(file => file.name) == ["file-1"]
+  expect io.list_names("t/manifests") == ["0000000001", "0000000002"]
+}
+
+test "a job that finds its own manifest under the number has won" {
+  manifest = appending(create_table(), 1)
+  expect try_claim("t", manifest)
+  expect try_claim("t", manifest)
+}
+
+test "every manifest loads as it was committed, before and after a checkpoint" {
+  var snapshot = create_table(), expected = List<Snapshot>()
+  for id in 2..=103 {
+    manifest = appending(snapshot, u64(id))
+    expect try_claim("t", manifest)
+    snapshot.apply(manifest.change)
+    if id is 2 | 100..=103 { expected.push(snapshot) }
+  }
+
+  for earlier in expected { expect load("t", earlier.number) == earlier }
+  expect load("t", 104) fails Problem.invalid(_)
+
+  // A reader goes no further back than the checkpoint, and never passes over a gap.
+  io.remove("t/manifests/0000000050")
+  expect load("t", none) == snapshot
+  expect load("t", 100) fails io.Error { reason: :missing, .. }
+}
+
+test "a manifest with any bit changed is refused" (position: u16, bit: u8) {
+  expect try_claim("t", appending(create_table(), 1))
+  var contents = io.read("t/manifests/0000000002")
+  at = Int(position) % contents.size
+  contents[at] ^= u8(1) << (bit % 8)
+  io.save("t/manifests/0000000002", contents)
+  expect load("t", none) fails Problem.damaged(_)
+}
