@@ -23,6 +23,8 @@ pub data Change {
   inserted: List<RowFile> = [],  // Files of rows that are new to the table.
 }
 
+pub fn Change.is_empty(self) -> Bool { @inserted.is_empty() }
+
 pub data Job { id: Uuid, label: Text }
 
 // A manifest usually holds just a change, so that a small commit to a large table stays small. The

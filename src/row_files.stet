@@ -3,13 +3,27 @@ import bytes
 import crc
 import io
 import uuid { Uuid }
+import ./filter { Filter }
 import ./problem { Problem }
 import ./rule { GroupKey, Positive, Rule }
-import ./skipping { Group }
+import ./skipping { Group, no_match_is_skipped }
 import ./value { Row }
 
 // What a manifest says about a row file.
 pub data RowFile { name: Text, group: Group, row_count: Size, size: Size, checksum: u32 }
+
+// Returns the files that the filter can't skip.
+pub fn to_read(files: [RowFile], filter: Filter) -> List<RowFile> {
+  files.filter(file => file.group.may_match(filter))
+}
+
+// A file is read if its group could hold a matching row, whichever rule it was written under.
+pub proof fn no_needed_file_is_skipped(files: [RowFile], filter: Filter, file: RowFile, row: Row) {
+  require files.has(file), file.group.has(row), filter.matches(row)
+  claim to_read(files, filter).has(file)
+
+  no_match_is_skipped(file.group, filter, row)
+}
 
 // The whole file is checked before its first row is passed on.
 pub fn RowFile.each_row<E>(self, folder: Path, visit: fn(Row) fails E) {

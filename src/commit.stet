@@ -1,0 +1,62 @@
+// How a job commits: it writes its row files, and then races for the next manifest number.
+import uuid
+import ./history
+import ./manifest { Change, Job, Manifest, Snapshot }
+import ./problem { Problem }
+import ./row_files { Writer }
+import ./rule { Positive }
+
+// A job in progress. Its snapshot starts as the one that it's based on, and moves forward past each
+// commit that beats it.
+pub type Transaction {
+  pub readonly folder: Path,
+  pub readonly snapshot: Snapshot,
+  pub writer: Writer,
+  job: Job,
+}
+
+// Each case holds the number of the manifest that has the job's result.
+pub type Outcome = committed(Positive) | unchanged(Positive)
+
+pub fn new_job(label: Str) -> Job { Job { id: uuid.v4(Random.bytes(16)), label } }
+
+// Runs `work`, which ends with `commit`. If it fails, the files that it wrote are removed, unless
+// a manifest may refer to them.
+pub fn run<E>(
+  folder: Path,
+  take base: Snapshot,
+  label: Str,
+  work: fn(edit Transaction) -> Outcome fails E | Problem,
+) -> Outcome {
+  job = new_job(label)
+  writer = Writer.new(folder, job.id, base.full_size)
+  var transaction = Transaction { folder, snapshot: base, writer, job }
+  work(edit transaction) catch e {
+    if e is not Problem.unsure(_) { transaction.writer.discard_except([]) }
+    fail e
+  }
+}
+
+// There's no limit on attempts, since one is only lost when another job has finished.
+pub fn Transaction.commit(edit self, change: Change) -> Outcome {
+  var newest_seen = @snapshot.number
+  loop {
+    @writer.sync()
+    @catch_up(max(newest_seen, history.latest_number(@folder)))
+    if change.is_empty() {
+      history.sync(@folder)  // The job that made this manifest may have died before its own sync.
+      return :unchanged(@snapshot.number)
+    }
+
+    manifest = Manifest.after(@snapshot, copy change, @job, Clock.now())
+    if history.try_claim(@folder, manifest) { return :committed(manifest.number) }
+    newest_seen = manifest.number  // A shared folder's listing may not show the winner yet.
+  }
+}
+
+fn Transaction.catch_up(edit self, latest: Int) {
+  while @snapshot.number < latest {
+    winner = history.read_manifest(@folder, @snapshot.number + 1)
+    @snapshot.apply(winner.change)
+  }
+}

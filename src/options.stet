@@ -1,0 +1,30 @@
+// The command line. Its comments are the help text.
+import cli
+import ./rule { Positive }
+
+// Keeps a table of rows in a folder, which several jobs can change at once.
+pub data Options { folder: cli.File, command: Command }
+
+pub type Command =
+  | create(columns: Text, Create)   // make a table, with columns such as id:int,who:text,day:date
+  | append(file: cli.File?, Write)  // add the rows of a CSV file, or of standard input
+  | scan(Read)                      // print rows as CSV
+  | latest                          // print the latest manifest's number
+
+pub data Create {
+  rule: Text = "",                 // how to group rows, such as "month(day), bucket(who, 16)"
+  file_size: Positive = 16 << 20,  // close a row file once it has this many bytes
+}
+
+pub data Write {
+  label: Text = "",  // a name for this job in the log
+}
+
+pub data Read {
+  at: Positive?,          // read this manifest, and not the latest
+  filter: Text = "true",  // such as "day >= 2027-01-01 and who in ('ann', 'bo')"
+}
+
+pub Options is cli.Cli { folder as "TABLE", command as "COMMAND" }
+pub Create is cli.Cli { rule as "--rule RULE" }
+pub Read is cli.Cli { filter as "--where FILTER" }
