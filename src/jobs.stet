@@ -2,6 +2,7 @@
 import ./commit { Outcome, Transaction }
 import ./csv_rows
 import ./manifest { Change }
+import ./rule { Rule }
 
 // Adds the rows of a CSV file, or else of standard input.
 pub fn append(edit transaction: Transaction, source: Path?) -> Outcome {
@@ -11,4 +12,9 @@ pub fn append(edit transaction: Transaction, source: Path?) -> Outcome {
   })
 
   transaction.commit(Change { action: :append, inserted })
+}
+
+// Files that are already written keep their own rule, even those of a job that's still running.
+pub fn set_rule(edit transaction: Transaction, take rule: Rule) -> Outcome {
+  transaction.commit(Change { action: :set_rule, new_rule: rule })
 }

@@ -9,7 +9,7 @@ import ./filter_syntax
 import ./history
 import ./jobs
 import ./manifest { Manifest, Snapshot }
-import ./options { Create, Options, Write }
+import ./options { Create, Options, Read, Write }
 import ./problem { Problem }
 import ./reports
 import ./rule { Rule }
@@ -39,10 +39,23 @@ fn run(arguments: Options) {
     :create(columns, create) => create_table(folder, columns, create)
     :append(file, write) =>
       run_job(folder, write, (edit job) => jobs.append(edit job, file?.path()))
+    :set_rule(text, write) => run_job(folder, write, (edit job) => {
+      jobs.set_rule(edit job, parse_rule(text, job.snapshot.schema))
+    })
     :scan(query) => {
-      snapshot = history.load(folder, query.at)
-      reports.print_rows(folder, snapshot, parse_filter("--where", query.filter, snapshot.schema))
+      (snapshot, filter) = open_query(folder, query)
+      reports.print_rows(folder, snapshot, filter)
     }
+    :explain(query) => {
+      (snapshot, filter) = open_query(folder, query)
+      reports.print_translations(snapshot, filter)
+    }
+    :files(query) => {
+      (snapshot, filter) = open_query(folder, query)
+      reports.print_files(snapshot, filter)
+    }
+    :show => reports.print_summary(history.load(folder, none))
+    :log => reports.print_log(folder)
     :latest => Console.print("{history.latest_number(folder)}")
   }
 }
@@ -58,6 +71,12 @@ fn create_table(folder: Path, columns: Str, create: Create) {
 fn run_job<E>(folder: Path, write: Write, work: fn(edit Transaction) -> Outcome fails E | Problem) {
   base = history.load(folder, none)
   reports.print_outcome(commit.run(folder, base, write.label, work))
+}
+
+fn open_query(folder: Path, query: Read) -> (Snapshot, Filter) {
+  snapshot = history.load(folder, query.at)
+  filter = parse_filter("--where", query.filter, snapshot.schema)
+  (snapshot, filter)
 }
 
 fn parse_filter(option: Str, text: Str, schema: Schema) -> Filter {

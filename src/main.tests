@@ -23,6 +23,11 @@ fn ids(arguments: Str = "") -> Text {
   tool("scan {arguments}").lines()[1..].map(line => line.cut(',').0).sorted().join(" ")
 }
 
+// The log's lines, without their times and job ids.
+fn log_without_times() -> List<Text> {
+  tool("log").lines().map(line => Text(line.cut_last(',').0.cut_last(',').0))
+}
+
 fn stored_row_files() -> List<Text> {
   main_host().edit_disk(disk => disk.files.keys().filter(path => path.contains("t/rows/")).sorted())
 }
@@ -84,5 +89,45 @@ test "a job that committed exits with 0 even if its output is closed" with scena
     process.close_output()
     expect process.wait_for_exit(1m) == 0
     expect ids() == "1 2 3 8"
+  })
+}
+
+test "a new rule rewrites nothing, and a filter is translated for each file's own rule"
+    with scenarios {
+  with_table(() => {
+    (listed, stored) = (tool("files"), stored_row_files())
+    expect tool("set-rule 'bucket(who, 16)'") == "committed manifest 3\n"
+    expect tool("files") == listed and stored_row_files() == stored
+
+    _ = tool("append", "4,abc,2027-02-04\n5,,2027-02-05\n")
+    filter = `--where "day >= 2027-02-01 and who = 'abc'"`
+    expect ids(filter) == "4"
+    expect tool("explain {filter}").lines() == [
+      "rule: month(day)",
+      "  filter: month(day) >= 202702",
+      "  files to read: 1 of 2",
+      "rule: bucket(who, 16)",
+      "  filter: bucket(who, 16) = 12",
+      "  files to read: 1 of 2",
+    ]
+
+    files = tool("files {filter}")
+    expect files.lines() is ["file,rows,bytes,group", by_month, by_bucket]
+      and by_month.ends_with(",month(day)=202702")
+      and by_bucket.ends_with(`,"bucket(who, 16)=12"`)
+  })
+}
+
+test "show and log describe the table" with scenarios {
+  with_table(() => {
+    _ = tool("set-rule '' --label flatten")
+    expect tool("show")
+      == "manifest: 3\ncolumns: id:int, who:text, day:date\nrule: (ungrouped)\nfiles: 2\nrows: 3\n"
+    expect log_without_times() == [
+      "manifest,action,label,rows_added",
+      `1,create,"",0`,
+      `2,append,"",3`,
+      "3,set_rule,flatten,0",
+    ]
   })
 }

@@ -15,15 +15,16 @@ pub data Snapshot {
   files: List<RowFile>,
 }
 
-pub type Action = create | append
+pub type Action = create | append | set_rule
 
 // What one commit does to the table.
 pub data Change {
   action: Action,
   inserted: List<RowFile> = [],  // Files of rows that are new to the table.
+  new_rule: Rule? = none,
 }
 
-pub fn Change.is_empty(self) -> Bool { @inserted.is_empty() }
+pub fn Change.is_empty(self) -> Bool { @inserted.is_empty() and @new_rule is none }
 
 pub data Job { id: Uuid, label: Text }
 
@@ -67,6 +68,7 @@ pub fn Manifest.after(
 // Moves on to the next manifest's snapshot.
 pub fn Snapshot.apply(edit self, change: Change) {
   @files.extend(change.inserted)
+  if change.new_rule is some(rule) { @rule = rule }
   @number += 1
 }
 

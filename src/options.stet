@@ -6,10 +6,15 @@ import ./rule { Positive }
 pub data Options { folder: cli.File, command: Command }
 
 pub type Command =
-  | create(columns: Text, Create)   // make a table, with columns such as id:int,who:text,day:date
+  | create(columns: Text, Create)  // make a table, with columns such as id:int,who:text,day:date
   | append(file: cli.File?, Write)  // add the rows of a CSV file, or of standard input
-  | scan(Read)                      // print rows as CSV
-  | latest                          // print the latest manifest's number
+  | set_rule(rule: Text, Write)  // change how new rows are grouped
+  | scan(Read)  // print rows as CSV
+  | explain(Read)  // print a filter's translation for each rule, and how many files it skips
+  | files(Read)  // list the files that a scan would read, as CSV
+  | show  // print the columns, the rule and the table's size
+  | log  // list the commits, as CSV
+  | latest  // print the latest manifest's number
 
 pub data Create {
   rule: Text = "",                 // how to group rows, such as "month(day), bucket(who, 16)"

@@ -3,8 +3,12 @@ import io
 import ./commit { Outcome }
 import ./csv_rows
 import ./filter { Filter }
+import ./history
 import ./manifest { Snapshot }
-import ./row_files
+import ./row_files { total_rows }
+import ./rule { Rule }
+import ./schema { Schema }
+import ./skipping { Group }
 
 // A job that has committed exits with 0 even if it can't say so, or its caller might run it again.
 pub fn print_outcome(outcome: Outcome) {
@@ -23,4 +27,58 @@ pub fn print_rows(folder: Path, snapshot: Snapshot, filter: Filter) {
       file.each_row(folder, row => if filter.matches(row) { print(csv_rows.line(row)) })
     }
   })
+}
+
+pub fn print_translations(snapshot: Snapshot, filter: Filter) {
+  for rule, files in snapshot.files.group_by(file => file.group.rule) {
+    on_keys = skipping.translate(filter, rule.terms)
+    Console.print("rule: {describe_rule(rule, snapshot.schema)}")
+    Console.print("  filter: {on_keys.to_text(rule.term_names(snapshot.schema))}")
+    Console.print("  files to read: {row_files.to_read(files, filter).size} of {files.size}")
+  }
+}
+
+pub fn print_files(snapshot: Snapshot, filter: Filter) {
+  io.with_stdout(print => {
+    print("file,rows,bytes,group\n")
+    for file in row_files.to_read(snapshot.files, filter) {
+      group = describe_group(file.group, snapshot.schema)
+      print(csv_rows.line([:text(file.name), :int(file.row_count), :int(file.size), :text(group)]))
+    }
+  })
+}
+
+pub fn print_summary(snapshot: Snapshot) {
+  Console.print("manifest: {snapshot.number}")
+  Console.print("columns: {snapshot.schema.to_text()}")
+  Console.print("rule: {describe_rule(snapshot.rule, snapshot.schema)}")
+  Console.print("files: {snapshot.files.size}")
+  Console.print("rows: {total_rows(snapshot.files)}")
+}
+
+pub fn print_log(folder: Path) {
+  latest = history.latest_number(folder)
+  io.with_stdout(print => {
+    print("manifest,action,label,rows_added,time,job\n")
+    for number in 1..=latest {
+      manifest = history.read_manifest(folder, number)
+      print(csv_rows.line([
+        :int(number),
+        :text(manifest.change.action.name),
+        :text(manifest.job.label),
+        :int(total_rows(manifest.change.inserted)),
+        :text("{manifest.time}"),
+        :text("{manifest.job.id}"),
+      ]))
+    }
+  })
+}
+
+fn describe_rule(rule: Rule, schema: Schema) -> Text {
+  if rule.terms.is_empty() { "(ungrouped)" } else { rule.to_text(schema) }
+}
+
+fn describe_group(group: Group, schema: Schema) -> Text {
+  names = group.rule.term_names(schema)
+  List.filled_by(names.size, at => "{names[at]}={group.key[at].literal()}").join(" ")
 }

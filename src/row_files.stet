@@ -137,3 +137,4 @@ pub fn Writer.discard_except(self, kept: [RowFile]) {
 }
 
 pub fn names_of(files: [RowFile]) -> Set<Text> { Set.of(files.map(file => file.name)) }
+pub fn total_rows(files: [RowFile]) -> Int { files.sum(file => file.row_count) }

@@ -104,6 +104,8 @@ pub fn Term.to_text(self, schema: Schema) -> Text {
   }
 }
 
-pub fn Rule.to_text(self, schema: Schema) -> Text {
-  @terms.map(term => term.to_text(schema)).join(", ")
+pub fn Rule.term_names(self, schema: Schema) -> List<Text> {
+  @terms.map(term => term.to_text(schema))
 }
+
+pub fn Rule.to_text(self, schema: Schema) -> Text { @term_names(schema).join(", ") }
