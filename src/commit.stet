@@ -1,5 +1,7 @@
 // How a job commits: it writes its row files, and then races for the next manifest number.
 import uuid
+import ./conflicts { Footprint }
+import ./filter { Filter }
 import ./history
 import ./manifest { Change, Job, Manifest, Snapshot }
 import ./problem { Problem }
@@ -13,6 +15,7 @@ pub type Transaction {
   pub readonly snapshot: Snapshot,
   pub writer: Writer,
   job: Job,
+  footprint: Footprint,
 }
 
 // Each case holds the number of the manifest that has the job's result.
@@ -30,12 +33,15 @@ pub fn run<E>(
 ) -> Outcome {
   job = new_job(label)
   writer = Writer.new(folder, job.id, base.full_size)
-  var transaction = Transaction { folder, snapshot: base, writer, job }
+  var transaction = Transaction { folder, snapshot: base, writer, job, footprint: Footprint.new() }
   work(edit transaction) catch e {
     if e is not Problem.unsure(_) { transaction.writer.discard_except([]) }
     fail e
   }
 }
+
+// The job won't commit if a commit since its base has added or deleted a row that matches.
+pub fn Transaction.depend_on(edit self, take filter: Filter) { @footprint.add_rows(filter) }
 
 // There's no limit on attempts, since one is only lost when another job has finished.
 pub fn Transaction.commit(edit self, change: Change) -> Outcome {
@@ -57,6 +63,7 @@ pub fn Transaction.commit(edit self, change: Change) -> Outcome {
 fn Transaction.catch_up(edit self, latest: Int) {
   while @snapshot.number < latest {
     winner = history.read_manifest(@folder, @snapshot.number + 1)
+    @footprint.check(@folder, winner)
     @snapshot.apply(winner.change)
   }
 }

@@ -22,6 +22,7 @@ fn main() -> u8 {
       io.Error(failure) => report_error(1, "{failure}")
       Problem.damaged(message) => report_error(1, message)
       Problem.invalid(message) => report_error(2, message)
+      Problem.conflict(message) => report_error(3, message)
       Problem.unsure(message) => report_error(4, message)
     }
   }
@@ -69,8 +70,16 @@ fn create_table(folder: Path, columns: Str, create: Create) {
 }
 
 fn run_job<E>(folder: Path, write: Write, work: fn(edit Transaction) -> Outcome fails E | Problem) {
-  base = history.load(folder, none)
-  reports.print_outcome(commit.run(folder, base, write.label, work))
+  base = history.load(folder, write.base)
+  outcome = commit.run(folder, base, write.label, (edit job) => {
+    for text in write.reads {
+      job.depend_on(parse_filter("--read", text, job.snapshot.schema))
+    }
+
+    work(edit job)
+  })
+
+  reports.print_outcome(outcome)
 }
 
 fn open_query(folder: Path, query: Read) -> (Snapshot, Filter) {

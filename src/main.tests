@@ -18,6 +18,10 @@ fn refusal(command: Str, rows: Str = "") -> Text {
   "{outcome.exit_code} {outcome.stderr.trim_prefix("filetable: ").trim()}"
 }
 
+fn conflict_with(number: Int, verb: Str) -> Text {
+  "3 conflict: manifest {number} {verb} rows that this job depends on"
+}
+
 // The sorted ids of the rows that a scan prints.
 fn ids(arguments: Str = "") -> Text {
   tool("scan {arguments}").lines()[1..].map(line => line.cut(',').0).sorted().join(" ")
@@ -57,6 +61,7 @@ test "readers choose a manifest and a filter" with scenarios {
 test "mistakes are refused with exit code 2" with scenarios {
   with_table(() => {
     expect refusal("create id:int") == "2 that folder already has a table"
+    expect refusal("append --read true").starts_with("2 --read needs --base")
     expect refusal("scan --at 3") == "2 there's no manifest 3: the latest is 2"
     expect refusal("scan --where 'size = 1'") == "2 in --where, at 1:1: there's no column size"
     expect refusal("append", "4,cy,\nx,cy,\n") == "2 line 3: id has to be a 64-bit integer"
@@ -129,5 +134,29 @@ test "show and log describe the table" with scenarios {
       `2,append,"",3`,
       "3,set_rule,flatten,0",
     ]
+  })
+}
+
+test "a job that lost the race commits if the rows that it read are unchanged" with scenarios {
+  with_table(() => {
+    _ = tool("append", "4,bo,2027-01-04\n")
+    _ = tool("set-rule who")
+
+    // The winner's file could hold rows of Ann's, but doesn't.
+    expect tool(`append --base 2 --read "who = 'ann'"`, "5,ann,2027-03-05\n")
+      == "committed manifest 5\n"
+    expect ids() == "1 2 3 4 5"
+    expect ids(`--where "who = 'ann'"`) == "1 3 5"
+    expect tool("show").contains("rule: who\n")
+  })
+}
+
+test "a job is refused if any winner added a row that it would have read" with scenarios {
+  with_table(() => {
+    for row in ["4,bo,", "5,ann,", "6,bo,"] { _ = tool("append", row) }
+    stored = stored_row_files()
+    expect refusal(`append --base 2 --read "who = 'ann'" --read id=9`, "7,cy,")
+      == conflict_with(4, "added")
+    expect tool("latest") == "5\n" and stored_row_files() == stored
   })
 }

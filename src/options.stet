@@ -22,8 +22,10 @@ pub data Create {
 }
 
 pub data Write {
-  label: Text = "",  // a name for this job in the log
-}
+  label: Text = "",   // a name for this job in the log
+  base: Positive?,    // the manifest that this job worked from, if not the latest
+  reads: List<Text>,  // rows that it read there, which nobody may have changed since
+} where reads.is_empty() or base is not none, "--read needs --base, the manifest that was read"
 
 pub data Read {
   at: Positive?,          // read this manifest, and not the latest
@@ -32,4 +34,5 @@ pub data Read {
 
 pub Options is cli.Cli { folder as "TABLE", command as "COMMAND" }
 pub Create is cli.Cli { rule as "--rule RULE" }
+pub Write is cli.Cli { reads as "--read FILTER" }
 pub Read is cli.Cli { filter as "--where FILTER" }

@@ -40,6 +40,12 @@ pub fn RowFile.each_row<E>(self, folder: Path, visit: fn(Row) fails E) {
   }
 }
 
+pub fn RowFile.count_matches(self, folder: Path, filter: Filter) -> Int {
+  var count = 0
+  @each_row(folder, row => if filter.matches(row) { count += 1 })
+  count
+}
+
 // Writes one job's row files. Their names start with its id, so jobs never choose the same one.
 pub type Writer {
   folder: Path,
