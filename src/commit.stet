@@ -43,12 +43,23 @@ pub fn run<E>(
 // The job won't commit if a commit since its base has added or deleted a row that matches.
 pub fn Transaction.depend_on(edit self, take filter: Filter) { @footprint.add_rows(filter) }
 
-// There's no limit on attempts, since one is only lost when another job has finished.
-pub fn Transaction.commit(edit self, change: Change) -> Outcome {
-  var newest_seen = @snapshot.number
+// `plan` writes any files that replace the snapshot's, and returns the change. It's called again if
+// a winner has moved the rows to other files without a conflict. There's no limit on attempts,
+// since one is only lost when another job has finished.
+pub fn Transaction.commit<E>(
+  edit self,
+  plan: fn(Snapshot, edit Writer) -> Change fails E,
+) -> Outcome {
+  var change = plan(@snapshot, edit @writer), newest_seen = @snapshot.number
   loop {
     @writer.sync()
     @catch_up(max(newest_seen, history.latest_number(@folder)))
+    if not @snapshot.can_apply(change) {
+      change = plan(@snapshot, edit @writer)
+      @writer.discard_except(change.new_files())
+      continue
+    }
+
     if change.is_empty() {
       history.sync(@folder)  // The job that made this manifest may have died before its own sync.
       return :unchanged(@snapshot.number)
@@ -63,7 +74,7 @@ pub fn Transaction.commit(edit self, change: Change) -> Outcome {
 fn Transaction.catch_up(edit self, latest: Int) {
   while @snapshot.number < latest {
     winner = history.read_manifest(@folder, @snapshot.number + 1)
-    @footprint.check(@folder, winner)
+    @footprint.check(@folder, @snapshot.schema, winner)
     @snapshot.apply(winner.change)
   }
 }

@@ -7,7 +7,7 @@ import ./commit { Outcome, Transaction }
 import ./filter { Filter }
 import ./filter_syntax
 import ./history
-import ./jobs
+import ./jobs { Target }
 import ./manifest { Manifest, Snapshot }
 import ./options { Create, Options, Read, Write }
 import ./problem { Problem }
@@ -40,6 +40,12 @@ fn run(arguments: Options) {
     :create(columns, create) => create_table(folder, columns, create)
     :append(file, write) =>
       run_job(folder, write, (edit job) => jobs.append(edit job, file?.path()))
+    :overwrite(text, file, write) => run_job(folder, write, (edit job) => {
+      jobs.overwrite(edit job, parse_target(text, job.snapshot.schema), file?.path())
+    })
+    :delete(text, write) => run_job(folder, write, (edit job) => {
+      jobs.delete(edit job, parse_target(text, job.snapshot.schema))
+    })
     :set_rule(text, write) => run_job(folder, write, (edit job) => {
       jobs.set_rule(edit job, parse_rule(text, job.snapshot.schema))
     })
@@ -90,6 +96,10 @@ fn open_query(folder: Path, query: Read) -> (Snapshot, Filter) {
 
 fn parse_filter(option: Str, text: Str, schema: Schema) -> Filter {
   filter_syntax.parse(text, schema) catch e { fail malformed(option, e) }
+}
+
+fn parse_target(text: Str, schema: Schema) -> Target {
+  Target { filter: parse_filter("the filter", text, schema), text }
 }
 
 fn parse_rule(text: Str, schema: Schema) -> Rule {

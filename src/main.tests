@@ -129,10 +129,10 @@ test "show and log describe the table" with scenarios {
     expect tool("show")
       == "manifest: 3\ncolumns: id:int, who:text, day:date\nrule: (ungrouped)\nfiles: 2\nrows: 3\n"
     expect log_without_times() == [
-      "manifest,action,label,rows_added",
-      `1,create,"",0`,
-      `2,append,"",3`,
-      "3,set_rule,flatten,0",
+      "manifest,action,label,rows_added,rows_deleted",
+      `1,create,"",0,0`,
+      `2,append,"",3,0`,
+      "3,set_rule,flatten,0,0",
     ]
   })
 }
@@ -158,5 +158,56 @@ test "a job is refused if any winner added a row that it would have read" with s
     expect refusal(`append --base 2 --read "who = 'ann'" --read id=9`, "7,cy,")
       == conflict_with(4, "added")
     expect tool("latest") == "5\n" and stored_row_files() == stored
+  })
+}
+
+test "delete and overwrite replace just the rows that match" with scenarios {
+  with_table(() => {
+    february = tool("files --where day=2027-02-01")
+    expect tool("delete id=1") == "committed manifest 3\n"
+    expect tool("delete id=1") == "nothing to change in manifest 3\n"
+    expect ids() == "2 3"
+    expect tool("overwrite 'day < 2027-02-01' january.csv") == "committed manifest 4\n"
+    expect ids() == "3 8"
+    expect ids("--at 2") == "1 2 3"
+    expect tool("files --where day=2027-02-01") == february
+    expect log_without_times()[3..] == [`3,delete,"",0,1`, `4,overwrite,"",1,1`]
+  })
+}
+
+test "a delete keeps a row whose null makes the filter unknown" with scenarios {
+  with_table(() => {
+    _ = tool("append", "4,,2027-03-01\n5,bo,2027-03-01\n")
+    _ = tool(`delete "not who = 'ann'"`)
+    expect ids() == "1 3 4"
+  })
+}
+
+test "an overwrite can't add rows outside its filter" with scenarios {
+  with_table(() => {
+    expect refusal("overwrite id=1", "1,cy,\n2,cy,\n")
+      == "2 line 3: the row doesn't match the filter that's being overwritten"
+    expect tool("latest") == "2\n"
+  })
+}
+
+test "a job is refused if a winner changed rows that it read or replaces" with scenarios {
+  with_table(() => {
+    _ = tool("delete id=1")
+    _ = tool("append", "4,cy,")
+    expect refusal("append --base 2 --read 'id < 2'", "5,cy,") == conflict_with(3, "deleted")
+    expect refusal("overwrite id=1 --base 2", "1,cy,") == conflict_with(3, "deleted")
+    expect refusal("delete id=4 --base 2") == conflict_with(4, "added")
+    expect ids() == "2 3 4"
+  })
+}
+
+test "two jobs that replace different rows of one file both commit" with scenarios {
+  with_table(() => {
+    _ = tool("delete id=1")
+    stored = stored_row_files()
+    expect tool("overwrite 'id in (2, 3, 4)' --base 2", "4,cy,") == "committed manifest 4\n"
+    expect ids() == "4"
+    expect stored_row_files().size == stored.size + 1  // Its first attempt's file is gone.
   })
 }

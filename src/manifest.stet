@@ -2,7 +2,7 @@
 import crc
 import json { Json }
 import uuid { Uuid }
-import ./row_files { RowFile }
+import ./row_files { RowFile, names_of, total_rows }
 import ./rule { Positive, Rule }
 import ./schema { Schema }
 
@@ -15,16 +15,25 @@ pub data Snapshot {
   files: List<RowFile>,
 }
 
-pub type Action = create | append | set_rule
+pub type Action = create | append | overwrite | delete | set_rule
 
 // What one commit does to the table.
 pub data Change {
   action: Action,
   inserted: List<RowFile> = [],  // Files of rows that are new to the table.
+  removed: List<RowFile> = [],
+  deleted: Text? = none,          // A filter for the rows of `removed` that leave the table.
+  rewritten: List<RowFile> = [],  // Files that hold the other rows of `removed`.
   new_rule: Rule? = none,
 }
 
-pub fn Change.is_empty(self) -> Bool { @inserted.is_empty() and @new_rule is none }
+pub fn Change.is_empty(self) -> Bool {
+  @inserted.is_empty() and @removed.is_empty() and @new_rule is none
+}
+
+pub fn Change.new_files(self) -> List<RowFile> { @rewritten + @inserted }
+
+pub fn Change.deleted_count(self) -> Int { total_rows(@removed) - total_rows(@rewritten) }
 
 pub data Job { id: Uuid, label: Text }
 
@@ -65,9 +74,19 @@ pub fn Manifest.after(
   Manifest { number: previous.number + 1, job, time, change, checkpoint }
 }
 
+// A change is out of date once another has removed one of the files that it replaces.
+pub fn Snapshot.can_apply(self, change: Change) -> Bool {
+  change.removed.is_empty() or names_of(@files).has_all(names_of(change.removed))
+}
+
 // Moves on to the next manifest's snapshot.
 pub fn Snapshot.apply(edit self, change: Change) {
-  @files.extend(change.inserted)
+  if not change.removed.is_empty() {
+    removed = names_of(change.removed)
+    @files.retain(file => not removed.has(file.name))
+  }
+
+  @files.append(change.new_files())
   if change.new_rule is some(rule) { @rule = rule }
   @number += 1
 }

@@ -8,6 +8,8 @@ pub data Options { folder: cli.File, command: Command }
 pub type Command =
   | create(columns: Text, Create)  // make a table, with columns such as id:int,who:text,day:date
   | append(file: cli.File?, Write)  // add the rows of a CSV file, or of standard input
+  | overwrite(filter: Text, file: cli.File?, Write)  // replace the rows that match with new ones
+  | delete(filter: Text, Write)  // delete the rows that match
   | set_rule(rule: Text, Write)  // change how new rows are grouped
   | scan(Read)  // print rows as CSV
   | explain(Read)  // print a filter's translation for each rule, and how many files it skips

@@ -59,7 +59,7 @@ pub fn print_summary(snapshot: Snapshot) {
 pub fn print_log(folder: Path) {
   latest = history.latest_number(folder)
   io.with_stdout(print => {
-    print("manifest,action,label,rows_added,time,job\n")
+    print("manifest,action,label,rows_added,rows_deleted,time,job\n")
     for number in 1..=latest {
       manifest = history.read_manifest(folder, number)
       print(csv_rows.line([
@@ -67,6 +67,7 @@ pub fn print_log(folder: Path) {
         :text(manifest.change.action.name),
         :text(manifest.job.label),
         :int(total_rows(manifest.change.inserted)),
+        :int(manifest.change.deleted_count()),
         :text("{manifest.time}"),
         :text("{manifest.job.id}"),
       ]))
