@@ -52,6 +52,7 @@ pub fn Transaction.commit<E>(
 ) -> Outcome {
   var change = plan(@snapshot, edit @writer), newest_seen = @snapshot.number
   loop {
+    @footprint.set_plan(change)
     @writer.sync()
     @catch_up(max(newest_seen, history.latest_number(@folder)))
     if not @snapshot.can_apply(change) {

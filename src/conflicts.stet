@@ -2,13 +2,13 @@
 // commits, and for the rest, the rows themselves decide.
 import ./filter { Filter }
 import ./filter_syntax
-import ./manifest { Manifest }
+import ./manifest { Change, Manifest }
 import ./problem { Problem }
-import ./row_files { RowFile }
+import ./row_files { RowFile, names_of }
 import ./schema { Schema }
 
-// The rows that a job read or replaces.
-pub type Footprint { filter: Filter = :constant(false) }
+// The rows that a job read or replaces: those that match `filter`, and all those in `moved_files`.
+pub type Footprint { filter: Filter = :constant(false), moved_files: Set<Text> = Set() }
 
 pub fn Footprint.new() -> Footprint { Footprint {} }
 
@@ -17,16 +17,28 @@ pub fn Footprint.add_rows(edit self, take filter: Filter) {
   @filter = :either(replace(edit @filter, :constant(false)), filter)
 }
 
+// A tidy replaces every row of the files that it removes. A change that deletes rows only depends
+// on those, since it can copy their neighbors again.
+pub fn Footprint.set_plan(edit self, change: Change) {
+  if change.deleted is none { @moved_files = names_of(change.removed) }
+}
+
 // Fails with :conflict if the winner changed any of the rows.
-pub fn Footprint.check(self, folder: Path, schema: Schema, winner: Manifest) {
+pub fn Footprint.check(edit self, folder: Path, schema: Schema, winner: Manifest) {
   if has_match(folder, winner.change.inserted, @filter) { fail conflict(winner, "added") }
 
-  text = winner.change.deleted else return
+  took_moved_file = winner.change.removed.any(file => @moved_files.has(file.name))
+  text = winner.change.deleted else {
+    // Another tidy changes no rows, but later winners will find this job's in its new files.
+    if took_moved_file { @moved_files.add_all(names_of(winner.change.rewritten)) }
+    return
+  }
+
   deleted = filter_syntax.parse(text, schema) catch _ {
     fail Problem.damaged("manifest {winner.number} has a filter that can't be read")
   }
 
-  if has_match(folder, winner.change.removed, :both(deleted, @filter)) {
+  if took_moved_file or has_match(folder, winner.change.removed, :both(deleted, @filter)) {
     fail conflict(winner, "deleted")
   }
 }

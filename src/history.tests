@@ -19,7 +19,15 @@ fn create_table() -> Snapshot {
 
 fn appending(previous: Snapshot, job_id: u64) -> Manifest {
   group = Group { rule: previous.rule, key: [:int(Int.min_value()), :null, date("2027-01-06")] }
-  file = RowFile { name: "file-{job_id}", group, row_count: 1, size: 1, checksum: 0 }
+  file = RowFile {
+    name: "file-{job_id}",
+    group,
+    row_count: 1,
+    size: 1,
+    checksum: 0,
+    fingerprint: 0,
+  }
+
   Manifest.after(previous, Change { action: :append, inserted: [file] }, job(job_id), Clock.now())
 }
 

@@ -14,6 +14,7 @@ import ./problem { Problem }
 import ./reports
 import ./rule { Rule }
 import ./schema { Schema }
+import ./tidy
 
 fn main() -> u8 {
   arguments = cli.read<Options>("filetable") catch e { return cli.report(e) }
@@ -46,6 +47,13 @@ fn run(arguments: Options) {
     :delete(text, write) => run_job(folder, write, (edit job) => {
       jobs.delete(edit job, parse_target(text, job.snapshot.schema))
     })
+    :tidy(how) => run_job(
+      folder,
+      Write { label: how.label, base: how.base, reads: [] },
+      (edit job) => {
+        tidy.tidy(edit job, parse_filter("--where", how.filter, job.snapshot.schema), how.regroup)
+      },
+    )
     :set_rule(text, write) => run_job(folder, write, (edit job) => {
       jobs.set_rule(edit job, parse_rule(text, job.snapshot.schema))
     })

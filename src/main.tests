@@ -27,6 +27,8 @@ fn ids(arguments: Str = "") -> Text {
   tool("scan {arguments}").lines()[1..].map(line => line.cut(',').0).sorted().join(" ")
 }
 
+fn file_count(arguments: Str = "") -> Int { tool("files {arguments}").lines().size - 1 }
+
 // The log's lines, without their times and job ids.
 fn log_without_times() -> List<Text> {
   tool("log").lines().map(line => Text(line.cut_last(',').0.cut_last(',').0))
@@ -209,5 +211,65 @@ test "two jobs that replace different rows of one file both commit" with scenari
     expect tool("overwrite 'id in (2, 3, 4)' --base 2", "4,cy,") == "committed manifest 4\n"
     expect ids() == "4"
     expect stored_row_files().size == stored.size + 1  // Its first attempt's file is gone.
+  })
+}
+
+// Starts at manifest 3, which has two files for January and two for February.
+fn with_untidy_table(scene: fn()) {
+  with_table(() => {
+    _ = tool("append", "1,ann,2027-01-01\n4,bo,2027-02-04\n")
+    scene()
+  })
+}
+
+test "tidying merges each group's small files, and keeps even repeated rows" with scenarios {
+  with_untidy_table(() => {
+    expect tool("tidy --where day=2027-01-31") == "committed manifest 4\n"
+    expect file_count() == 3
+    expect tool("tidy") == "committed manifest 5\n"
+    expect file_count() == 2
+    expect tool("tidy") == "nothing to change in manifest 5\n"
+    for number in 3..=5 { expect ids("--at {number}") == "1 1 2 3 4" }
+  })
+}
+
+test "tidying moves rows to a new rule only when it's asked to" with scenarios {
+  with_table(() => {
+    _ = tool("set-rule id")
+    expect tool("tidy") == "nothing to change in manifest 3\n"
+    expect file_count("--where id=2") == 2
+    expect tool("tidy --regroup") == "committed manifest 4\n"
+    expect file_count("--where id=2") == 1
+    expect ids() == "1 2 3"
+  })
+}
+
+test "losing to a tidy is never a conflict" with scenarios {
+  with_untidy_table(() => {
+    _ = tool("tidy")
+    stored = stored_row_files()
+    expect tool("tidy --base 3") == "nothing to change in manifest 4\n"
+    expect stored_row_files() == stored
+    expect tool("delete id=1 --base 3 --read true") == "committed manifest 5\n"
+    expect ids() == "2 3 4"
+  })
+}
+
+test "a tidy that loses to an append keeps the new rows" with scenarios {
+  with_untidy_table(() => {
+    _ = tool("append january.csv")
+    expect tool("tidy --base 3") == "committed manifest 5\n"
+    expect ids() == "1 1 2 3 4 8"
+  })
+}
+
+test "a tidy that loses to a delete of its rows is refused, even if they moved first"
+    with scenarios {
+  with_untidy_table(() => {
+    moves_first = each(false, true)
+    if moves_first { _ = tool("tidy") }
+    _ = tool("delete id=2")
+    expect refusal("tidy --base 3") == conflict_with(if moves_first { 5 } else { 4 }, "deleted")
+    expect ids() == "1 1 3 4"
   })
 }

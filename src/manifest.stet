@@ -2,7 +2,7 @@
 import crc
 import json { Json }
 import uuid { Uuid }
-import ./row_files { RowFile, names_of, total_rows }
+import ./row_files { RowFile, names_of, total_fingerprint, total_rows }
 import ./rule { Positive, Rule }
 import ./schema { Schema }
 
@@ -15,7 +15,7 @@ pub data Snapshot {
   files: List<RowFile>,
 }
 
-pub type Action = create | append | overwrite | delete | set_rule
+pub type Action = create | append | overwrite | delete | tidy | set_rule
 
 // What one commit does to the table.
 pub data Change {
@@ -34,6 +34,11 @@ pub fn Change.is_empty(self) -> Bool {
 pub fn Change.new_files(self) -> List<RowFile> { @rewritten + @inserted }
 
 pub fn Change.deleted_count(self) -> Int { total_rows(@removed) - total_rows(@rewritten) }
+
+// Whether `rewritten` has just the rows of `removed`, going by their count and their hashes.
+fn Change.keeps_moved_rows(self) -> Bool {
+  @deleted_count() == 0 and total_fingerprint(@removed) == total_fingerprint(@rewritten)
+}
 
 pub data Job { id: Uuid, label: Text }
 
@@ -64,6 +69,9 @@ pub fn Manifest.after(
   take job: Job,
   time: Moment,
 ) -> Manifest {
+  // Only a change that says what it deletes may alter old rows, so a bug in tidying can't commit.
+  require change.deleted is not none or change.keeps_moved_rows()
+
   var checkpoint: Snapshot? = none
   if previous.number % checkpoint_interval == 0 {
     var next = copy previous

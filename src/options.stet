@@ -10,6 +10,7 @@ pub type Command =
   | append(file: cli.File?, Write)  // add the rows of a CSV file, or of standard input
   | overwrite(filter: Text, file: cli.File?, Write)  // replace the rows that match with new ones
   | delete(filter: Text, Write)  // delete the rows that match
+  | tidy(Tidy)  // merge each group's small files
   | set_rule(rule: Text, Write)  // change how new rows are grouped
   | scan(Read)  // print rows as CSV
   | explain(Read)  // print a filter's translation for each rule, and how many files it skips
@@ -29,6 +30,13 @@ pub data Write {
   reads: List<Text>,  // rows that it read there, which nobody may have changed since
 } where reads.is_empty() or base is not none, "--read needs --base, the manifest that was read"
 
+pub data Tidy {
+  filter: Text = "true",  // only tidy the files that this filter can't skip
+  regroup: Bool,          // also rewrite files of earlier rules, by the current one
+  label: Text = "",       // a name for this job in the log
+  base: Positive?,        // the manifest to start from, if not the latest
+}
+
 pub data Read {
   at: Positive?,          // read this manifest, and not the latest
   filter: Text = "true",  // such as "day >= 2027-01-01 and who in ('ann', 'bo')"
@@ -37,4 +45,5 @@ pub data Read {
 pub Options is cli.Cli { folder as "TABLE", command as "COMMAND" }
 pub Create is cli.Cli { rule as "--rule RULE" }
 pub Write is cli.Cli { reads as "--read FILTER" }
+pub Tidy is cli.Cli { filter as "--where FILTER" }
 pub Read is cli.Cli { filter as "--where FILTER" }

@@ -3,6 +3,7 @@ import bytes
 import crc
 import io
 import uuid { Uuid }
+import xxh
 import ./filter { Filter }
 import ./problem { Problem }
 import ./rule { GroupKey, Positive, Rule }
@@ -10,7 +11,14 @@ import ./skipping { Group, no_match_is_skipped }
 import ./value { Row }
 
 // What a manifest says about a row file.
-pub data RowFile { name: Text, group: Group, row_count: Size, size: Size, checksum: u32 }
+pub data RowFile {
+  name: Text,
+  group: Group,
+  row_count: Size,
+  size: Size,
+  checksum: u32,
+  fingerprint: u64,  // The sum of the rows' hashes, which doesn't depend on their order.
+}
 
 // Returns the files that the filter can't skip.
 pub fn to_read(files: [RowFile], filter: Filter) -> List<RowFile> {
@@ -67,13 +75,14 @@ pub fn Writer.new(
   Writer { folder, job_id, full_size, buffer_size: max(buffer_size, full_size) }
 }
 
-type Buffer { contents: List<u8> = [], row_count: Size = 0 }
+type Buffer { contents: List<u8> = [], row_count: Size = 0, fingerprint: u64 = 0 }
 
 // Returns the number of bytes that the row takes.
 fn Buffer.add(edit self, row: Row) -> Int {
   start = @contents.size
   bytes.encode_to(row, edit @contents)
   @row_count += 1
+  @fingerprint = @fingerprint +% xxh.xxh64(@contents[start..])
   @contents.size - start
 }
 
@@ -116,6 +125,7 @@ fn Writer.save(edit self, take group: Group, buffer: Buffer) -> RowFile {
     row_count: buffer.row_count,
     size: buffer.contents.size,
     checksum: crc.crc32c(0, buffer.contents),
+    fingerprint: buffer.fingerprint,
   }
 }
 
@@ -144,3 +154,9 @@ pub fn Writer.discard_except(self, kept: [RowFile]) {
 
 pub fn names_of(files: [RowFile]) -> Set<Text> { Set.of(files.map(file => file.name)) }
 pub fn total_rows(files: [RowFile]) -> Int { files.sum(file => file.row_count) }
+
+pub fn total_fingerprint(files: [RowFile]) -> u64 {
+  var total: u64 = 0
+  for file in files { total = total +% file.fingerprint }
+  total
+}
