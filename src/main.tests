@@ -1,5 +1,7 @@
 // These tests run the real main on a simulated machine.
+import random { Rng }
 import server/scenarios { CommandResult, main_host, run_command, start_command, write_file }
+import ./model { Condition, Version, random_condition, random_rows, sorted_lines }
 
 const header = "id,who,day\n"
 
@@ -272,4 +274,73 @@ test "a tidy that loses to a delete of its rows is refused, even if they moved f
     expect refusal("tidy --base 3") == conflict_with(if moves_first { 5 } else { 4 }, "deleted")
     expect ids() == "1 1 3 4"
   })
+}
+
+test "jobs that start from old manifests agree with the model" (seed: u32) with scenarios {
+  scenarios.run(main, autostart: false, () => {
+    var rng = random.new(seed), versions: List<Version> = [Version {}]
+    _ = tool("create id:int,who:text,day:date --file-size {40 + rng.below(200)}")
+    for _ in 0..24 {
+      base = versions.size - rng.below(min(versions.size, 4))
+      match rng.below(6) {
+        0 => {
+          _ = tool("set-rule '{model.rules[rng.below(model.rules.size)]}' --base {base}")
+          versions.push(versions[versions.size - 1].next())
+        }
+        1 => try_random_tidy(edit rng, edit versions, base)
+        else => try_random_write(edit rng, edit versions, base)
+      }
+
+      expect scanned_lines("") == sorted_lines(versions[versions.size - 1].rows)
+      (at, condition) = (rng.below(versions.size), random_condition(edit rng))
+      expect scanned_lines("--at {at + 1} --where \"{condition.sql()}\"")
+        == sorted_lines(versions[at].rows.filter(row => condition.selects(row)))
+    }
+  })
+}
+
+fn scanned_lines(arguments: Str) -> List<Text> {
+  tool("scan {arguments}").lines()[1..].map(line => Text(line)).sorted()
+}
+
+// An append, a delete or an overwrite is refused exactly when a winner touched rows that it needs.
+fn try_random_write(edit rng: Rng, edit versions: List<Version>, base: Int) {
+  var command = "append", added = random_rows(edit rng), deleting: Condition? = none
+  var needed = List<Condition>()
+  if rng.below(2) == 0 {
+    target = random_condition(edit rng)
+    added.retain(row => target.selects(row))
+    command = "{if added.is_empty() { "delete" } else { "overwrite" }} \"{target.sql()}\""
+    deleting = target
+    needed.push(target)
+  }
+
+  if rng.below(3) == 0 {
+    condition = random_condition(edit rng)
+    command += " --read \"{condition.sql()}\""
+    needed.push(condition)
+  }
+
+  command += " --base {base}"
+  input = sorted_lines(added).join("\n")
+  next = versions[versions.size - 1].next(added, deleting)
+  if versions[base..].find_where(winner => winner.touches(needed)) is some(at) {
+    expect refusal(command, input).starts_with("3 conflict: manifest {base + at + 1} ")
+  } else if next.added.is_empty() and next.deleted.is_empty() {
+    expect tool(command, input) == "nothing to change in manifest {versions.size}\n"
+  } else {
+    versions.push(next)
+    expect tool(command, input) == "committed manifest {versions.size}\n"
+  }
+}
+
+// The model has no files, so it can't say whether there's anything to tidy.
+fn try_random_tidy(edit rng: Rng, edit versions: List<Version>, base: Int) {
+  outcome = run_command("t tidy --base {base} {if rng.below(2) == 0 { "--regroup" } else { "" }}")
+  if outcome.exit_code == 3 {
+    expect versions[base..].any(winner => not winner.deleted.is_empty())
+  } else if outcome.stdout != "nothing to change in manifest {versions.size}\n" {
+    versions.push(versions[versions.size - 1].next())
+    expect outcome == CommandResult { stdout: "committed manifest {versions.size}\n" }
+  }
 }
