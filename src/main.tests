@@ -1,6 +1,10 @@
 // These tests run the real main on a simulated machine.
 import random { Rng }
-import server/scenarios { CommandResult, main_host, run_command, start_command, write_file }
+import tasks
+import server/scenarios {
+  CommandResult, check_all_or_nothing, check_concurrent, main_host, run_command, start_command,
+  write_file,
+}
 import ./model { Condition, Version, random_condition, random_rows, sorted_lines }
 
 const header = "id,who,day\n"
@@ -343,4 +347,75 @@ fn try_random_tidy(edit rng: Rng, edit versions: List<Version>, base: Int) {
     versions.push(versions[versions.size - 1].next())
     expect outcome == CommandResult { stdout: "committed manifest {versions.size}\n" }
   }
+}
+
+// Commands on the untidy table, many pairs of which want the same rows or the same files.
+table Racer | arguments: Str {
+  append    | "t append january.csv"
+  overwrite | "t overwrite 'id in (2, 8)' january.csv"
+  delete    | "t delete id=1"
+  tidy      | "t tidy"
+  set_rule  | "t set-rule who"
+  scan      | "t scan --where id=1"
+}
+
+// Commands that show the table's state. Rows have no fixed order, so they're read one id at a time.
+fn state_reads() -> List<Text> {
+  [1, 2, 3, 4, 8].map(id => "t scan --where id={id}") + ["t latest"]
+}
+
+test "two commands at once act as if one ran after the other" with scenarios {
+  set_time_limit(120s)
+  (first, second) = (each(Racer.all), each(Racer.all))
+  with_untidy_table(() => {
+    check_concurrent(first.arguments, second.arguments, reads: state_reads(), busy: ["conflict"])
+  })
+}
+
+test "whatever fails, a job commits all of its change or none" with scenarios {
+  set_time_limit(120s)
+  job = each(Racer.append, :overwrite, :delete, :tidy, :set_rule)
+  with_untidy_table(() => check_all_or_nothing(job.arguments, reads: ["t scan", "t show"]))
+}
+
+test "whatever fails, a table is created whole or not at all" with scenarios {
+  scenarios.run(main, autostart: false, () => check_all_or_nothing("t create id:int", reads: [
+    "t show",
+  ]))
+}
+
+// Reads the counter in row 1, and writes it back one higher, starting over after a conflict.
+fn increment_counter() {
+  loop {
+    base = tool("latest").trim().to_int() else panic("that's a number")
+    found = tool("scan --at {base} --where id=1")
+    count = found.trim_prefix("{header}1,").trim_suffix(",\n").to_int()
+      else panic("there's just one counter")
+    outcome = run_command("t overwrite id=1 --base {base}", input: "{header}1,{count + 1},")
+    if outcome.exit_code == 0 { return }
+    expect outcome.exit_code == 3
+  }
+}
+
+// A tidy moves the counter's row, so it has to be refused whenever an increment beats it.
+fn tidy_until_done() {
+  loop {
+    outcome = run_command("t tidy")
+    if outcome.exit_code == 0 { return }
+    expect outcome.exit_code == 3 and outcome.stderr.contains("deleted rows")
+  }
+}
+
+test "no update is lost when several jobs race" with scenarios {
+  scenarios.run(main, autostart: false, () => {
+    _ = tool("create id:int,who:text,day:date")
+    for row in ["1,0,", "2,bo,"] { _ = tool("append", row) }
+    _ = simulate(only: [], () => tasks.map_index(5, job => match job {
+      0 => tidy_until_done()
+      1 => { _ = tool("append", "3,cy,") }
+      else => increment_counter()
+    }))
+
+    expect scanned_lines("") == ["1,3,", "2,bo,", "3,cy,"]
+  })
 }
