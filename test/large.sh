@@ -1,0 +1,29 @@
+#!/bin/sh
+# Takes a large table through each kind of job, and compares its rows with awk's.
+set -eu
+export LC_ALL=C
+
+table() { "$PROGRAM" t "$@"; }
+
+# Checks that the filter $1 gives the input rows for which the awk condition $2 holds.
+expect_rows() {
+  table scan --where "$1" > found
+  [ "$(sort found | cksum)" = "$(awk -F, "NR == 1 || ($2)" in.csv | sort | cksum)" ]
+}
+
+awk -v rows="${ROWS:-1000000}" 'BEGIN {
+  print "id,who,day"
+  for (i = 0; i < rows; i++)
+    printf "%d,customer%d,%d-%02d-%02d\n", i, i % 9973, 2023 + i % 5, 1 + i % 12, 1 + i % 23
+}' > in.csv
+
+table create id:int,who:text,day:date --rule 'month(day)' --file-size 200000
+table append in.csv
+expect_rows 'day >= 2027-11-15' '$3 >= "2027-11-15"'
+
+table delete "who = 'customer7'"
+table tidy
+table set-rule 'bucket(who, 32)'
+table tidy --regroup
+expect_rows "who in ('customer7', 'customer8')" '$2 == "customer8"'
+expect_rows true '$2 != "customer7"'
