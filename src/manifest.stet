@@ -36,8 +36,11 @@ pub fn Change.new_files(self) -> List<RowFile> { @rewritten + @inserted }
 pub fn Change.deleted_count(self) -> Int { total_rows(@removed) - total_rows(@rewritten) }
 
 // Whether `rewritten` has just the rows of `removed`, going by their count and their hashes.
+// A file that was listed twice would balance both, and yet double its rows.
 fn Change.keeps_moved_rows(self) -> Bool {
-  @deleted_count() == 0 and total_fingerprint(@removed) == total_fingerprint(@rewritten)
+  names_of(@removed).size == @removed.size
+    and @deleted_count() == 0
+    and total_fingerprint(@removed) == total_fingerprint(@rewritten)
 }
 
 pub data Job { id: Uuid, label: Text }

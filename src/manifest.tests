@@ -21,3 +21,11 @@ test may_rewrite {
   [1, 2], [1, 3]       => false
   [1, 1], [2, 2]       => false
 }
+
+test "a tidy may not copy one file twice" {
+  io.make_folders("t/rows")
+  var writer = Writer.new("t", uuid.nil, full_size: 1)
+  files = writer.write(Rule.parse("", orders()), add => for _ in 0..3 { add([:int(1)]) })
+  change = Change { action: :tidy, removed: [files[0], files[0]], rewritten: files[1..] }
+  expect not change.keeps_moved_rows()
+}
