@@ -50,6 +50,20 @@ pub fn Transaction.commit<E>(
   edit self,
   plan: fn(Snapshot, edit Writer) -> Change fails E,
 ) -> Outcome {
+  // A job never claims a number until every commit since its base has passed the conflict check.
+  claim before history.try_claim(_, manifest) {
+    every number in (old @snapshot.number + 1)..manifest.number {
+      any Footprint.check(_, _, _, winner) returned _ { winner.number == number }
+    }
+  }
+
+  // It commits at most once, and only hears that it did if it won that number.
+  claim if succeeds and result is :committed(number) {
+    any history.try_claim(_, manifest) returned true { manifest.number == number }
+  }
+
+  claim before history.try_claim(_, _) { history.try_claim never returned true }
+
   var change = plan(@snapshot, edit @writer), newest_seen = @snapshot.number
   loop {
     @footprint.set_plan(change)

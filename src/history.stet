@@ -21,6 +21,8 @@ pub fn latest_number(folder: Path) -> Positive {
 }
 
 pub fn read_manifest(folder: Path, number: Int) -> Manifest {
+  claim if succeeds { result.number == number }
+
   contents = io.read(manifest_path(folder, number))
   if Manifest.decode(contents) is some(manifest) and manifest.number == number { return manifest }
   fail Problem.damaged("manifest {number} is damaged, or from a newer version of this program")

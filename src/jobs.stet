@@ -26,6 +26,8 @@ pub fn delete(edit transaction: Transaction, target: Target) -> Outcome {
 
 // Files that are already written keep their own rule, even those of a job that's still running.
 pub fn set_rule(edit transaction: Transaction, rule: Rule) -> Outcome {
+  claim Writer.save never called
+
   transaction.commit((_, _) => Change { action: :set_rule, new_rule: rule })
 }
 

@@ -12,9 +12,24 @@ import ./manifest { Manifest, Snapshot }
 import ./options { Create, Options, Read, Write }
 import ./problem { Problem }
 import ./reports
+import ./row_files
 import ./rule { Rule }
 import ./schema { Schema }
 import ./tidy
+
+// Nothing that's on the disk is ever opened for writing again, or replaced by a rename.
+claim never uses files except [
+  files.read,
+  io.make_folders,
+  io.create_new,
+  io.File.add,
+  io.rename_new,
+  io.File.sync,
+  io.sync,
+  io.sync_all,
+  history.discard_draft,
+  row_files.Writer.discard_except,
+]
 
 fn main() -> u8 {
   arguments = cli.read<Options>("filetable") catch e { return cli.report(e) }

@@ -92,6 +92,16 @@ pub fn Snapshot.can_apply(self, change: Change) -> Bool {
 
 // Moves on to the next manifest's snapshot.
 pub fn Snapshot.apply(edit self, change: Change) {
+  claim @number == old @number + 1
+
+  // Only the files that the change names come or go, so it can't drop another job's.
+  claim every file: RowFile {
+    @files.has(file)
+      == (change.inserted.has(file)
+        or change.rewritten.has(file)
+        or ((old @files).has(file) and not change.removed.any(gone => gone.name == file.name)))
+  }
+
   if not change.removed.is_empty() {
     removed = names_of(change.removed)
     @files.retain(file => not removed.has(file.name))
