@@ -39,4 +39,5 @@ test refusal {
   "id,who,day\n1,a\n"        => "line 2: expected 3 cells"
   "id,who,day\n1,a,\nx,a,\n" => "line 3: id has to be a 64-bit integer"
   "id,who,day\n1,\"a,\n"     => "line 2: a quote isn't closed"
+  "id,who,day\n1,a\"b,\n"    => "line 2: an unquoted cell contains a quote"
 }

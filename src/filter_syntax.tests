@@ -17,6 +17,7 @@ fn matching(text: Str) -> Text {
 test matching {
   "true"                                 => "1 2 3 4"
   "false"                                => ""
+  "not true"                             => ""
   "id = 2"                               => "2"
   "id != 2"                              => "1 3 4"
   "id<2"                                 => "1"

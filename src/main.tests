@@ -70,6 +70,9 @@ test "mistakes are refused with exit code 2" with scenarios {
   with_table(() => {
     expect refusal("create id:int") == "2 that folder already has a table"
     expect refusal("append --read true").starts_with("2 --read needs --base")
+    expect refusal("create id") == "2 in the columns, at 1:3: expected `:`"
+    expect refusal("set-rule 'month(id)'")
+      == "2 in the rule, at 1:9: month can't be used on a column of type int"
     expect refusal("scan --at 3") == "2 there's no manifest 3: the latest is 2"
     expect refusal("scan --where 'size = 1'") == "2 in --where, at 1:1: there's no column size"
     expect refusal("append", "4,cy,\nx,cy,\n") == "2 line 3: id has to be a 64-bit integer"
