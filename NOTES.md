@@ -17,3 +17,25 @@
 5. Readers see all of a job's change or none of it.
 6. A manifest gives the same rows whenever I read it. If its files are damaged, I'm told so.
 7. Changing the grouping rule rewrites no row file.
+
+## Other rules
+- A table's columns never change. Any cell may be null, rows may repeat, and a scan's order isn't
+  fixed. Texts are compared by their bytes.
+- A column's name is ASCII letters, digits and underscores, and can't be a filter's keyword.
+- A filter's parentheses nest less than 1,000 deep.
+- Input has to name every column in its header, in any order. One bad row refuses the whole job.
+- Blank input lines are skipped, except in a table of one column, where each is a null.
+- A job with no rows to add, delete or move commits nothing, but is still checked for conflicts.
+- With no `--base`, a job is based on the latest manifest when it starts.
+- A row that a winner overwrote with an identical one counts as changed.
+- Losing to a tidy or to a change of rule is never a conflict. A job's new rows keep the rule of its
+  base, and of two changes of rule, the later commit stands.
+- A tidy is refused if a winner deleted rows from its files, or from any that another tidy wrote
+  when it replaced those.
+- Retries have no limit, and jobs don't queue. So a commit of very many files may keep losing for as
+  long as others commit many times a second.
+- A row file is closed once it has `create --file-size` bytes, by default 16 MiB, and tidying merges
+  only smaller ones. A job closes all its files early once it holds 128 MiB of rows (or the file
+  size, if that's more), so a large append or regroup can leave work for the next tidy.
+- A scan that meets a damaged file exits with 1, but may already have printed other files' rows.
+- A job that has committed exits with 0, even if it can't print that it did.
