@@ -73,6 +73,7 @@ Proved:
   job can win each number is only tested.
 - Applying a commit adds and removes just the files that it names.
 - Changing the rule writes no row file, and no command rewrites or replaces any existing file.
+  That a job removes only its own uncommitted files is only tested.
 
 Checked at run time:
 - Before a tidy commits, its new files must have the same number of rows as the old ones, and the

@@ -88,6 +88,8 @@ fn publish(folder: Path, draft: Path, manifest: Manifest) -> Bool {
 }
 
 fn discard_draft(draft: Path) {
+  claim never uses files except [io.remove]
+
   io.remove(draft, durable: false) catch e { Log.line("warning: a file is left over: {e}") }
 }
 

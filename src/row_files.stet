@@ -143,6 +143,8 @@ pub fn Writer.sync(edit self) {
 // Removes the files that this wrote, other than `kept`. One that can't be removed only wastes
 // space, so that gets a warning and doesn't fail the job.
 pub fn Writer.discard_except(self, kept: [RowFile]) {
+  claim never uses files except [io.remove]
+
   names = names_of(kept)
   for index in 0..@file_count {
     if names.has(@file_name(index)) { continue }
