@@ -2,10 +2,12 @@
 import random { Rng }
 import tasks
 import server/scenarios {
-  CommandResult, check_all_or_nothing, check_concurrent, main_host, run_command, start_command,
-  write_file,
+  CommandResult, check_all_or_nothing, check_concurrent, main_host, read_file_bytes, run_command,
+  start_command, write_file,
 }
-import ./model { Condition, Version, random_condition, random_rows, sorted_lines }
+import ./model {
+  Condition, ListedFile, Tidying, Version, random_condition, random_rows, sorted_lines,
+}
 
 const header = "id,who,day\n"
 
@@ -286,24 +288,59 @@ test "a tidy that loses to a delete of its rows is refused, even if they moved f
 test "jobs that start from old manifests agree with the model" (seed: u32) with scenarios {
   scenarios.run(main, autostart: false, () => {
     var rng = random.new(seed), versions: List<Version> = [Version {}]
-    _ = tool("create id:int,who:text,day:date --file-size {40 + rng.below(200)}")
-    for _ in 0..24 {
-      base = versions.size - rng.below(min(versions.size, 4))
-      match rng.below(6) {
-        0 => {
-          _ = tool("set-rule '{model.rules[rng.below(model.rules.size)]}' --base {base}")
-          versions.push(versions[versions.size - 1].next())
-        }
-        1 => try_random_tidy(edit rng, edit versions, base)
-        else => try_random_write(edit rng, edit versions, base)
+    full_size = create_random_table(edit rng)
+    for _ in 0..24 { try_random_job(edit rng, edit versions, full_size) }
+  })
+}
+
+// Manifests 101 and 201 are checkpoints. Cheap commits fill most of the way to each.
+test "histories that pass checkpoints agree with the model" with scenarios {
+  set_time_limit(120s)
+  seed = u32(each(0..12))
+  scenarios.run(main, autostart: false, () => {
+    var rng = random.new(seed), versions: List<Version> = [Version {}]
+    full_size = create_random_table(edit rng)
+    for checkpoint in [101, 201] {
+      while versions.size < checkpoint - 10 {
+        set_random_rule(edit rng, edit versions, base: versions.size)
       }
 
-      expect scanned_lines("") == sorted_lines(versions[versions.size - 1].rows)
-      (at, condition) = (rng.below(versions.size), random_condition(edit rng))
-      expect scanned_lines("--at {at + 1} --where \"{condition.sql()}\"")
-        == sorted_lines(versions[at].rows.filter(row => condition.selects(row)))
+      while versions.size < checkpoint + 6 { try_random_job(edit rng, edit versions, full_size) }
+      expect stored_manifest(checkpoint).checkpoint is not none
     }
   })
+}
+
+fn stored_manifest(number: Int) -> Manifest {
+  contents = read_file_bytes("t/manifests/{number.zero_pad(10)}") else panic("it was committed")
+  Manifest.decode(contents) else panic("it isn't damaged")
+}
+
+// Returns the table's file size.
+fn create_random_table(edit rng: Rng) -> Int {
+  full_size = 40 + rng.below(200)
+  _ = tool("create id:int,who:text,day:date --file-size {full_size}")
+  full_size
+}
+
+fn try_random_job(edit rng: Rng, edit versions: List<Version>, full_size: Int) {
+  base = versions.size - rng.below(min(versions.size, 4))
+  match rng.below(6) {
+    0 => set_random_rule(edit rng, edit versions, base)
+    1 => try_tidy(edit versions, base, Tidying { full_size, regroups: rng.below(2) == 0 })
+    else => try_random_write(edit rng, edit versions, base)
+  }
+
+  expect scanned_lines("") == sorted_lines(versions[versions.size - 1].rows)
+  (at, condition) = (rng.below(versions.size), random_condition(edit rng))
+  expect scanned_lines("--at {at + 1} --where \"{condition.sql()}\"")
+    == sorted_lines(versions[at].rows.filter(row => condition.selects(row)))
+}
+
+fn set_random_rule(edit rng: Rng, edit versions: List<Version>, base: Int) {
+  rule = model.rules[rng.below(model.rules.size)]
+  versions.push(Version { ..versions[versions.size - 1].next(), rule })
+  expect tool("set-rule '{rule}' --base {base}") == "committed manifest {versions.size}\n"
 }
 
 fn scanned_lines(arguments: Str) -> List<Text> {
@@ -341,15 +378,52 @@ fn try_random_write(edit rng: Rng, edit versions: List<Version>, base: Int) {
   }
 }
 
-// The model has no files, so it can't say whether there's anything to tidy.
-fn try_random_tidy(edit rng: Rng, edit versions: List<Version>, base: Int) {
-  outcome = run_command("t tidy --base {base} {if rng.below(2) == 0 { "--regroup" } else { "" }}")
-  if outcome.exit_code == 3 {
-    expect versions[base..].any(winner => not winner.deleted.is_empty())
-  } else if outcome.stdout != "nothing to change in manifest {versions.size}\n" {
-    versions.push(versions[versions.size - 1].next())
-    expect outcome == CommandResult { stdout: "committed manifest {versions.size}\n" }
+// The model has no files of its own, so it works from the listings of earlier manifests. They
+// settle whether a tidy is refused, by which winner, and otherwise just which files it replaces.
+fn try_tidy(edit versions: List<Version>, base: Int, tidying: Tidying) {
+  command = "tidy --base {base} {if tidying.regroups { "--regroup" } else { "" }}"
+  var files = listed_files(base), chosen = tidying.choose(files, versions[base - 1].rule)
+  var followed = copy chosen
+  for winner in (base + 1)..=versions.size {
+    before = replace(edit files, listed_files(winner))
+    if not missing_from(files, before).any(file => followed.has(file)) { continue }
+    if not versions[winner - 1].deleted.is_empty() {
+      expect refusal(command) == conflict_with(winner, "deleted")
+      return
+    }
+
+    followed.append(missing_from(before, files))
   }
+
+  next = versions[versions.size - 1].next()
+  if not missing_from(files, chosen).is_empty() { chosen = tidying.choose(files, next.rule) }
+  if chosen.is_empty() {
+    expect tool(command) == "nothing to change in manifest {versions.size}\n"
+  } else {
+    versions.push(next)
+    expect tool(command) == "committed manifest {versions.size}\n"
+    expect missing_from(listed_files(versions.size), files) == chosen
+  }
+}
+
+fn listed_files(number: Int) -> List<ListedFile> {
+  tool("files --at {number}").lines()[1..].map(line => ListedFile.parse(line))
+}
+
+fn missing_from(listing: [ListedFile], files: [ListedFile]) -> List<ListedFile> {
+  files.filter(file => not listing.has(file))
+}
+
+test "a tidy from any earlier manifest agrees with the model" (seed: u32) with scenarios {
+  scenarios.run(main, autostart: false, () => {
+    var rng = random.new(seed), versions: List<Version> = [Version {}]
+    full_size = create_random_table(edit rng)
+    while versions.size < 10 { try_random_job(edit rng, edit versions, full_size) }
+    for base in reverse 2..11 {
+      try_tidy(edit versions, base, Tidying { full_size, regroups: rng.below(2) == 0 })
+      try_random_job(edit rng, edit versions, full_size)
+    }
+  })
 }
 
 // Commands on the untidy table, many pairs of which want the same rows or the same files.

@@ -1,5 +1,5 @@
-// A slow and obvious model of the table, with random rows and filters for it. It has no files or
-// groups, and shares no code with the program.
+// A slow and obvious model of the table, with random rows and filters for it. It keeps no files
+// or groups, and shares no code with the program.
 import random { Rng }
 
 // Each column's values in ascending order, chosen to lie at the edges of groups.
@@ -98,13 +98,39 @@ pub data Version {
   rows: List<ModelRow> = [],
   added: List<ModelRow> = [],
   deleted: List<ModelRow> = [],
+  rule: Text = "",
 }
 
 pub fn Version.next(self, added: [ModelRow] = [], deleting: Condition? = none) -> Version {
   deleted = @rows.filter(row => deleting is some(condition) and condition.selects(row))
-  Version { rows: @rows.filter(row => not deleted.has(row)) + added, added, deleted }
+  Version { rows: @rows.filter(row => not deleted.has(row)) + added, added, deleted, rule: @rule }
 }
 
 pub fn Version.touches(self, conditions: [Condition]) -> Bool {
   (@added + @deleted).any(row => conditions.any(condition => condition.selects(row)))
+}
+
+// A line of the `files` command's output.
+pub data ListedFile { name: Text, size: Int, group: Text }
+
+pub fn ListedFile.parse(line: Str) -> ListedFile {
+  cells = line.split(',').list()
+  size = cells[2].to_int() else panic("that's a number")
+  ListedFile { name: cells[0], size, group: cells[3..].join(",").replace(`"`, "") }
+}
+
+// No two of `rules` have the same first term.
+fn ListedFile.has_rule(self, rule: Str) -> Bool {
+  if @group.is_empty() { rule.is_empty() } else { rule.starts_with(@group.cut('=').0) }
+}
+
+pub data Tidying { full_size: Int, regroups: Bool }
+
+// The files that a tidy replaces, in a table that has this rule.
+pub fn Tidying.choose(self, files: [ListedFile], rule: Str) -> List<ListedFile> {
+  small = files.filter(file => file.size < @full_size)
+  files.filter(file => {
+    (@regroups and not file.has_rule(rule))
+      or (small.has(file) and small.count(other => other.group == file.group) > 1)
+  })
 }
