@@ -38,4 +38,6 @@
   only smaller ones. A job closes all its files early once it holds 128 MiB of rows (or the file
   size, if that's more), so a large append or regroup can leave work for the next tidy.
 - A scan that meets a damaged file exits with 1, but may already have printed other files' rows.
+- A command syncs the list of manifests before it reads one, for rule 6. If the disk fails that sync,
+  it warns and reads on.
 - A job that has committed exits with 0, even if it can't print that it did.

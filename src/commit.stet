@@ -68,7 +68,7 @@ pub fn Transaction.commit<E>(
   loop {
     @footprint.set_plan(change)
     @writer.sync()
-    @catch_up(max(newest_seen, history.latest_number(@folder)))
+    @catch_up(max(newest_seen, history.latest_listed(@folder)))
     if not @snapshot.can_apply(change) {
       change = plan(@snapshot, edit @writer)
       @writer.discard_except(change.new_files())

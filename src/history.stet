@@ -14,7 +14,22 @@ pub fn create(folder: Path, first: Manifest) {
   if not try_claim(folder, first) { fail Problem.invalid("that folder already has a table") }
 }
 
+// The latest manifest's job may not have synced it yet, or may have died first. So that's done
+// here, or a power cut could give other rows to a number that a reader has seen. A failure only
+// gets a warning, since rows have to be readable from a failing disk.
 pub fn latest_number(folder: Path) -> Positive {
+  latest = latest_listed(folder)
+  sync(folder) catch e {
+    if e.reason is not :read_only {
+      Log.line("warning: manifest {latest} may not survive a power cut: {e}")
+    }
+  }
+
+  latest
+}
+
+// Unlike `latest_number`, this may return a number that a power cut would free again.
+pub fn latest_listed(folder: Path) -> Positive {
   names = io.list_names("{folder}/manifests") catch io.Error { reason: :missing, .. } { [] }
   if names.filter_map(name => name.to_int()).max() is some(latest) and latest >= 1 { return latest }
   fail Problem.invalid("there's no table in that folder")

@@ -1,9 +1,10 @@
 // These tests run the real main on a simulated machine.
 import random { Rng }
+import sim
 import tasks
 import server/scenarios {
-  CommandResult, check_all_or_nothing, check_concurrent, main_host, read_file_bytes, run_command,
-  start_command, write_file,
+  CommandResult, HostProcess, power_loss, set_disk_fault, wait_for, check_all_or_nothing,
+  check_concurrent, main_host, read_file_bytes, run_command, start_command, write_file,
 }
 import ./model {
   Condition, ListedFile, Tidying, Version, random_condition, random_rows, sorted_lines,
@@ -459,6 +460,103 @@ test "whatever fails, a table is created whole or not at all" with scenarios {
   scenarios.run(main, autostart: false, () => check_all_or_nothing("t create id:int", reads: [
     "t show",
   ]))
+}
+
+// A job on the untidy table, a rival that takes manifest 4 from it, and the table after each.
+table Race      | job: Str                               | rival: Str                    | after_rival: Str   | after_job: Str {
+  same_change   | "append january.csv"                   | "tidy"                        | "1 1 2 3 4 in 2"   | "1 1 2 3 4 8 in 3"
+  same_rule     | "set-rule who"                         | "delete id=1"                 | "2 3 4 in 3"       | "2 3 4 in 3"
+  same_tidy     | "tidy"                                 | "append january.csv"          | "1 1 2 3 4 8 in 5" | "1 1 2 3 4 8 in 3"
+  new_overwrite | "overwrite 'id in (2, 8)' january.csv" | "tidy"                        | "1 1 2 3 4 in 2"   | "1 1 3 4 8 in 3"
+  new_delete    | "delete id=1"                          | "delete id=2"                 | "1 1 3 4 in 4"     | "3 4 in 2"
+  new_tidy      | "tidy"                                 | "tidy --where day=2027-01-01" | "1 1 2 3 4 in 3"   | "1 1 2 3 4 in 2"
+}
+
+// The latest manifest's number, its rows' ids and the number of files that they're in.
+fn table_state() -> Text { "{tool("latest").trim()}: {ids()} in {file_count()}" }
+
+fn has_draft() -> Bool {
+  main_host().edit_disk(disk => disk.files.any((path, _) => path.contains("manifests/draft-")))
+}
+
+// Starts a job, and has a rival commit while the job waits for its draft manifest to be synced. So
+// the job's next step is to claim a number that's taken.
+fn start_losing(job: Str, rival: Str) -> HostProcess {
+  set_disk_fault(:slow(10s))
+  process = start_command("t {job}")
+  wait_for(5m, () => has_draft())
+  set_disk_fault(:ok)
+  expect tool(rival) == "committed manifest 4\n" and has_draft()
+  process
+}
+
+test "whatever fails during a retry, the winner stands and the loser commits all or none"
+    with scenarios {
+  set_time_limit(120s)
+  race = each(Race.all)
+  with_untidy_table(() => {
+    // Without an exclusive rename, as on NFS, a number is claimed by a hard link.
+    can_rename = each(true, false)
+    main_host().edit_disk(disk => disk.supports_new_renames = can_rename)
+    loser = start_losing(race.job, race.rival)
+    (exit_code, had_faults) = simulate(() => (loser.wait_for_exit(1h), Sim.has_faults()))
+    if not had_faults { expect loser.stdout() == "committed manifest 5\n" }
+
+    (without, whole) = ("4: {race.after_rival}", "5: {race.after_job}")
+    allowed: List<Text> = match exit_code {
+      some(0) => [whole]
+      some(1) => [without]
+      some(4 | 137 | 143) => [without, whole]  // It was unsure, or SIGKILL or SIGTERM ended it.
+      else => []
+    }
+
+    seen = table_state()
+    expect allowed.has(seen)
+    power_loss()
+    expect table_state() == seen
+    if seen == without {
+      expect tool("{race.job} --base 3") == "committed manifest 5\n"
+    }
+
+    expect table_state() == whole and ids("--at 3") == "1 1 2 3 4"
+  })
+}
+
+test "whatever fails during a retry, a job that has a conflict commits nothing" with scenarios {
+  job = each("tidy", "delete 'id < 3'", "append january.csv --base 3 --read id=2")
+  with_untidy_table(() => {
+    loser = start_losing(job, "delete id=2")
+    (exit_code, had_faults) = simulate(() => (loser.wait_for_exit(1h), Sim.has_faults()))
+    expect exit_code == 3 or (had_faults and exit_code is some(1 | 4 | 137 | 143))
+    expect table_state() == "4: 1 1 3 4 in 4" and ids("--at 3") == "1 1 2 3 4"
+  })
+}
+
+test "a manifest that a reader has seen survives a power cut" with scenarios {
+  reader = each("latest", "scan", "scan --at 3", "files", "explain", "show", "log")
+  with_table(() => {
+    _ = simulate(only: [:crash], () => run_command("t append january.csv"))
+    if read_file_bytes("t/manifests/0000000003") is none { return }
+    _ = tool(reader)
+    main_host().edit_disk(disk => disk.restart(0))
+    expect ids("--at 3") == "1 2 3 8"
+  })
+}
+
+test "a disk that never syncs folders can be read without a warning" with scenarios {
+  with_table(() => {
+    main_host().edit_disk(disk => disk.can_sync_folders = false)
+    expect ids() == "1 2 3"
+  })
+}
+
+test "a disk whose syncs fail can still be read, with a warning" with scenarios {
+  with_table(() => {
+    main_host().edit_disk(disk => disk.failing_syncs = 1)
+    outcome = run_command("t scan --where id=3")
+    expect outcome.exit_code == 0 and outcome.stdout == "{header}3,ann,2027-02-01\n"
+    expect outcome.stderr.contains("warning: manifest 2 may not survive a power cut")
+  })
 }
 
 // Reads the counter in row 1, and writes it back one higher, starting over after a conflict.
