@@ -55,8 +55,59 @@ pub fn Filter.matches(self, row: [Value]) -> Bool {
   }
 }
 
+// SQL's logic, where 1 is true, 0 is unknown and -1 is false.
+pub spec fn Filter.truth(self, row: [Value]) -> Int {
+  claim -1 <= result <= 1
+
+  match self {
+    :constant(answer) => known(answer)
+    :compare(column, comparison, value) => if row.get(column) is some(cell) {
+      comparison.truth(cell, value)
+    } else {
+      0
+    }
+    :is_null(column) => if row.get(column) is some(cell) { known(cell is :null) } else { 0 }
+    :is_not_null(column) => if row.get(column) is some(cell) { -known(cell is :null) } else { 0 }
+    :both(left, right) => min(left.truth(row), right.truth(row))
+    :either(left, right) => max(left.truth(row), right.truth(row))
+  }
+}
+
+spec fn Comparison.truth(self, left: Value, right: Value) -> Int {
+  match (left, right) {
+    (:null, _) | (_, :null) => 0
+    (:int(a), :int(b)) => @truth_by_order(a < b, a == b)
+    (:text(a), :text(b)) => @truth_by_order(a < b, a == b)
+    (:date(a), :date(b)) => @truth_by_order(a < b, a == b)
+    // The parser never compares two kinds. They're unequal, and have no order.
+    else => if self is :equal | :not_equal { known(self is :not_equal) } else { 0 }
+  }
+}
+
+spec fn Comparison.truth_by_order(self, is_less: Bool, is_equal: Bool) -> Int {
+  if is_equal { return known(self is :equal | :at_most | :at_least) }
+  if is_less { return known(self is :less | :at_most | :not_equal) }
+  known(self is :greater | :at_least | :not_equal)
+}
+
+spec fn known(answer: Bool) -> Int {
+  if answer { 1 } else { -1 }
+}
+
+// A row matches just when SQL says that the filter is true of it.
+pub proof fn matching_follows_sql(filter: Filter, row: [Value]) {
+  claim filter.matches(row) == (filter.truth(row) == 1)
+
+  if filter is :both(left, right) | :either(left, right) {
+    matching_follows_sql(left, row)
+    matching_follows_sql(right, row)
+  }
+}
+
 // As in SQL, a row whose x is null matches neither `x < 5` nor `not x < 5`.
 pub fn Filter.negated(self) -> Filter {
+  claim every row: List<Value> { result.truth(row) == -@truth(row) }
+
   match self {
     :constant(answer) => :constant(not answer)
     :compare(column, comparison, value) => :compare(column, opposite(comparison), value)

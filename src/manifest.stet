@@ -2,7 +2,7 @@
 import crc
 import json { Json }
 import uuid { Uuid }
-import ./row_files { RowFile, names_of, total_fingerprint, total_rows }
+import ./row_files { RowFile, lists, names_of, total_fingerprint, total_rows }
 import ./rule { Positive, Rule }
 import ./schema { Schema }
 
@@ -32,6 +32,11 @@ pub fn Change.is_empty(self) -> Bool {
 }
 
 pub fn Change.new_files(self) -> List<RowFile> { @rewritten + @inserted }
+
+// The table's files after this change, if they were `files` before it.
+pub spec fn Change.applied_to(self, files: [RowFile]) -> [RowFile] {
+  files.filter(file => not lists(@removed, file.name)) + @rewritten + @inserted
+}
 
 pub fn Change.deleted_count(self) -> Int { total_rows(@removed) - total_rows(@rewritten) }
 
@@ -101,6 +106,11 @@ pub fn Snapshot.apply(edit self, change: Change) {
         or change.rewritten.has(file)
         or ((old @files).has(file) and not change.removed.any(gone => gone.name == file.name)))
   }
+
+  // No file is listed more often than the snapshot and the change list it between them.
+  claim @files == change.applied_to(old @files)
+  claim @rule == (change.new_rule else old @rule)
+  claim @schema == old @schema and @full_size == old @full_size
 
   if not change.removed.is_empty() {
     removed = names_of(change.removed)

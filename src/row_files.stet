@@ -154,7 +154,16 @@ pub fn Writer.discard_except(self, kept: [RowFile]) {
   }
 }
 
-pub fn names_of(files: [RowFile]) -> Set<Text> { Set.of(files.map(file => file.name)) }
+pub spec fn lists(files: [RowFile], name: Str) -> Bool {
+  any file in files { file.name == name }
+}
+
+pub fn names_of(files: [RowFile]) -> Set<Text> {
+  claim every name: Text { result.has(name) == lists(files, name) }
+
+  Set.of(files.map(file => file.name))
+}
+
 pub fn total_rows(files: [RowFile]) -> Int { files.sum(file => file.row_count) }
 
 pub fn total_fingerprint(files: [RowFile]) -> u64 {
