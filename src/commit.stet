@@ -2,7 +2,7 @@
 import uuid
 import ./conflicts { Footprint }
 import ./filter { Filter }
-import ./history
+import ./history { is_history }
 import ./manifest { Change, Job, Manifest, Snapshot }
 import ./problem { Problem }
 import ./row_files { Writer }
@@ -57,6 +57,15 @@ pub fn Transaction.commit<E>(
     }
   }
 
+  // Its manifest fits the table as the last winner left it, however stale the job's base was.
+  claim before history.try_claim(_, manifest) {
+    every snapshots: List<Snapshot> {
+      if is_history(snapshots) and (old @snapshot).is_in(snapshots) {
+        snapshots.get(manifest.number - 2) is some(previous) and manifest.can_follow(previous)
+      }
+    }
+  }
+
   // It commits at most once, and only hears that it did if it won that number.
   claim if succeeds and result is :committed(number) {
     any history.try_claim(_, manifest) returned true { manifest.number == number }
@@ -66,6 +75,10 @@ pub fn Transaction.commit<E>(
 
   var change = plan(@snapshot, edit @writer), newest_seen = @snapshot.number
   loop {
+    invariant every snapshots: List<Snapshot> {
+      if is_history(snapshots) and (old @snapshot).is_in(snapshots) { @snapshot.is_in(snapshots) }
+    }
+
     @footprint.set_plan(change)
     @writer.sync()
     @catch_up(max(newest_seen, history.latest_listed(@folder)))
@@ -88,6 +101,10 @@ pub fn Transaction.commit<E>(
 
 fn Transaction.catch_up(edit self, latest: Int) {
   while @snapshot.number < latest {
+    invariant every snapshots: List<Snapshot> {
+      if is_history(snapshots) and (old @snapshot).is_in(snapshots) { @snapshot.is_in(snapshots) }
+    }
+
     winner = history.read_manifest(@folder, @snapshot.number + 1)
     @footprint.check(@folder, @snapshot.schema, winner)
     @snapshot.apply(winner.change)

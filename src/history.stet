@@ -43,8 +43,29 @@ pub fn read_manifest(folder: Path, number: Int) -> Manifest {
   fail Problem.damaged("manifest {number} is damaged, or from a newer version of this program")
 }
 
+// A proof can't see the disk. So claims suppose that the table has these snapshots, in order from
+// the first, and that every manifest which has been read agrees with them.
+pub spec fn is_history(snapshots: [Snapshot]) -> Bool {
+  every read_manifest(_, _) returned manifest { agrees(manifest, snapshots) }
+}
+
+spec fn agrees(manifest: Manifest, snapshots: [Snapshot]) -> Bool {
+  snapshot = snapshots.get(manifest.number - 1) else return false
+  snapshot.number == manifest.number
+    and (manifest.checkpoint is none or manifest.checkpoint == snapshot)
+    and (manifest.number == 1 or snapshot.follows(snapshots[manifest.number - 2], manifest.change))
+}
+
 // Returns the table as of the chosen manifest, or else the latest.
 pub fn load(folder: Path, chosen: Positive?) -> Snapshot {
+  // It's the snapshot that was asked for, whichever checkpoint it was built from.
+  claim every snapshots: List<Snapshot> {
+    if succeeds and is_history(snapshots) {
+      result.is_in(snapshots)
+        and any latest_number(_) returned latest { result.number == (chosen else latest) }
+    }
+  }
+
   latest = latest_number(folder)
   wanted = chosen else latest
   if wanted > latest {
@@ -53,10 +74,22 @@ pub fn load(folder: Path, chosen: Positive?) -> Snapshot {
 
   var later = List<Change>()
   for earlier in reverse 0..wanted {
+    invariant later.size == wanted - earlier
+    invariant every snapshots: List<Snapshot> {
+      if is_history(snapshots) { lead_to(later, wanted, snapshots) }
+    }
+
     manifest = read_manifest(folder, earlier + 1)
     if take manifest.checkpoint is some(checkpoint) {
       var snapshot = checkpoint
-      for change in reverse later { snapshot.apply(change) }
+      for at, change in reverse later {
+        invariant every snapshots: List<Snapshot> {
+          if is_history(snapshots) { snapshot.is_in(snapshots) and snapshot.number == wanted - at }
+        }
+
+        snapshot.apply(change)
+      }
+
       return snapshot
     }
 
@@ -64,6 +97,14 @@ pub fn load(folder: Path, chosen: Positive?) -> Snapshot {
   }
 
   fail Problem.damaged("manifest 1 doesn't describe a table")
+}
+
+// Whether these are the changes up to the snapshot with this number, newest first.
+spec fn lead_to(changes: [Change], number: Int, snapshots: [Snapshot]) -> Bool {
+  every back, change in changes {
+    at = number - back - 1
+    at < snapshots.size and (at < 1 or snapshots[at].follows(snapshots[at - 1], change))
+  }
 }
 
 // Commits the manifest, unless another job has claimed its number. It's written in full under a

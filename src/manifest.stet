@@ -71,6 +71,14 @@ pub fn Manifest.first(take empty: Snapshot, take job: Job, time: Moment) -> Mani
   Manifest { number: 1, job, time, change: Change { action: :create }, checkpoint: empty }
 }
 
+// A manifest that removed a file which had already gone would double rows, or bring deleted ones
+// back.
+pub spec fn Manifest.can_follow(self, previous: Snapshot) -> Bool {
+  @number == previous.number + 1
+    and (every gone in @change.removed { lists(previous.files, gone.name) })
+    and (@checkpoint is not some(next) or next.follows(previous, @change))
+}
+
 pub fn Manifest.after(
   previous: Snapshot,
   take change: Change,
@@ -79,6 +87,10 @@ pub fn Manifest.after(
 ) -> Manifest {
   // Only a change that says what it deletes may alter old rows, so a bug in tidying can't commit.
   require change.deleted is not none or change.keeps_moved_rows()
+
+  proved require every gone in change.removed { lists(previous.files, gone.name) }
+
+  claim result.change == change and result.can_follow(previous)
 
   var checkpoint: Snapshot? = none
   if previous.number % checkpoint_interval == 0 {
@@ -95,9 +107,23 @@ pub fn Snapshot.can_apply(self, change: Change) -> Bool {
   change.removed.is_empty() or names_of(@files).has_all(names_of(change.removed))
 }
 
+// Whether a table's snapshots, in order from the first, include this one.
+pub spec fn Snapshot.is_in(self, snapshots: [Snapshot]) -> Bool {
+  snapshots.get(@number - 1) == self
+}
+
+// Whether this is just what the change makes of the previous snapshot.
+pub spec fn Snapshot.follows(self, previous: Snapshot, change: Change) -> Bool {
+  @number == previous.number + 1
+    and @files == change.applied_to(previous.files)
+    and @rule == (change.new_rule else previous.rule)
+    and @schema == previous.schema
+    and @full_size == previous.full_size
+}
+
 // Moves on to the next manifest's snapshot.
 pub fn Snapshot.apply(edit self, change: Change) {
-  claim @number == old @number + 1
+  claim @follows(old self, change)
 
   // Only the files that the change names come or go, so it can't drop another job's.
   claim every file: RowFile {
@@ -106,11 +132,6 @@ pub fn Snapshot.apply(edit self, change: Change) {
         or change.rewritten.has(file)
         or ((old @files).has(file) and not change.removed.any(gone => gone.name == file.name)))
   }
-
-  // No file is listed more often than the snapshot and the change list it between them.
-  claim @files == change.applied_to(old @files)
-  claim @rule == (change.new_rule else old @rule)
-  claim @schema == old @schema and @full_size == old @full_size
 
   if not change.removed.is_empty() {
     removed = names_of(change.removed)
