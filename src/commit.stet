@@ -66,6 +66,15 @@ pub fn Transaction.commit<E>(
     }
   }
 
+  // The files that it adds are ones that it wrote and hasn't discarded, and each is listed once.
+  claim before history.try_claim(_, manifest) {
+    last Writer.has_just(_, files) returned true and files == manifest.change.new_files()
+  }
+
+  claim before history.try_claim(_, _) {
+    after Writer.discard_except(_, _) returned _ { Writer.has_just returned true }
+  }
+
   // It commits at most once, and only hears that it did if it won that number.
   claim if succeeds and result is :committed(number) {
     any history.try_claim(_, manifest) returned true { manifest.number == number }
@@ -91,6 +100,10 @@ pub fn Transaction.commit<E>(
     if change.is_empty() {
       history.sync(@folder)  // The job that made this manifest may have died before its own sync.
       return :unchanged(@snapshot.number)
+    }
+
+    if not @writer.has_just(change.new_files()) {
+      panic("a change lists the files that its job kept")
     }
 
     manifest = Manifest.after(@snapshot, copy change, @job, Clock.now())

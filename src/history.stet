@@ -7,6 +7,10 @@ import ./rule { Positive }
 
 fn manifest_path(folder: Path, number: Int) -> Path { "{folder}/manifests/{number.zero_pad(10)}" }
 
+fn draft_path(folder: Path, manifest: Manifest) -> Path {
+  "{folder}/manifests/draft-{manifest.job.id}-{manifest.number}"
+}
+
 pub fn create(folder: Path, first: Manifest) {
   io.make_folders(folder)
   io.make_folders("{folder}/rows")
@@ -111,7 +115,17 @@ spec fn lead_to(changes: [Change], number: Int, snapshots: [Snapshot]) -> Bool {
 // name of the job's own, and then gets its number from a rename that can't replace anything.
 // After any failure but :unsure, nothing has been committed.
 pub fn try_claim(folder: Path, manifest: Manifest) -> Bool {
-  draft: Path = "{folder}/manifests/draft-{manifest.job.id}-{manifest.number}"
+  // It removes nothing but its own draft.
+  claim before io.remove(path, _) { path == draft_path(folder, manifest) }
+
+  // It reports a loss only once it has read another job's manifest under that number.
+  claim if succeeds and not result {
+    any read_manifest(_, _) returned winner {
+      winner.number == manifest.number and winner.job.id != manifest.job.id
+    }
+  }
+
+  draft = draft_path(folder, manifest)
   write_draft(draft, manifest) catch e {
     discard_draft(draft)
     fail e

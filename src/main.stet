@@ -31,6 +31,17 @@ claim never uses files except [
   row_files.Writer.discard_except,
 ]
 
+// A job removes row files only while it's certain that no manifest of its own has been committed.
+claim before row_files.Writer.discard_except(_, _) {
+  io.rename_new never returned _
+    and history.publish never returned true
+    and history.publish never failed
+}
+
+// The claims on a commit and on a table's creation cover every way to add a manifest.
+claim never uses io.rename_new except [history.try_claim]
+claim never uses history.try_claim except [Transaction.commit, history.create]
+
 fn main() -> u8 {
   arguments = cli.read<Options>("filetable") catch e { return cli.report(e) }
   run(arguments) catch e {

@@ -20,6 +20,8 @@ pub data RowFile {
   fingerprint: u64,  // The sum of the rows' hashes, which doesn't depend on their order.
 }
 
+fn path_of(folder: Path, name: Str) -> Path { "{folder}/rows/{name}" }
+
 // Returns the files that the filter can't skip.
 pub fn to_read(files: [RowFile], filter: Filter) -> List<RowFile> {
   files.filter(file => file.group.may_match(filter))
@@ -35,7 +37,7 @@ pub proof fn no_needed_file_is_skipped(files: [RowFile], filter: Filter, file: R
 
 // The whole file is checked before its first row is passed on.
 pub fn RowFile.each_row<E>(self, folder: Path, visit: fn(Row) fails E) {
-  contents = io.read("{folder}/rows/{@name}")
+  contents = io.read(path_of(folder, @name))
   if contents.size != @size or crc.crc32c(0, contents) != @checksum {
     fail Problem.damaged("row file {@name} doesn't match its checksum")
   }
@@ -62,6 +64,7 @@ pub type Writer {
   buffer_size: Positive,
   file_count: Size = 0,
   synced_count: Size = 0,
+  stored: Set<Text> = Set(),  // The names of the files that it has created and not discarded.
 }
 
 // A file is closed once it has `full_size` bytes. All open files are closed early if together they
@@ -118,6 +121,7 @@ fn Writer.save(edit self, take group: Group, buffer: Buffer) -> RowFile {
   name = @file_name(@file_count)
   file = io.create_new(@path(@file_count), replacing: none)
   @file_count += 1
+  @stored.add(name)
   file.add(buffer.contents)
   RowFile {
     name,
@@ -130,7 +134,12 @@ fn Writer.save(edit self, take group: Group, buffer: Buffer) -> RowFile {
 }
 
 fn Writer.file_name(self, index: Int) -> Text { "{@job_id}-{index}" }
-fn Writer.path(self, index: Int) -> Path { "{@folder}/rows/{@file_name(index)}" }
+fn Writer.path(self, index: Int) -> Path { path_of(@folder, @file_name(index)) }
+
+// Whether these are the files that it has written and not discarded, with none listed twice.
+pub fn Writer.has_just(self, files: [RowFile]) -> Bool {
+  files.size == @stored.size and names_of(files) == @stored
+}
 
 // Makes all the files so far survive a power cut.
 pub fn Writer.sync(edit self) {
@@ -142,10 +151,22 @@ pub fn Writer.sync(edit self) {
 
 // Removes the files that this wrote, other than `kept`. One that can't be removed only wastes
 // space, so that gets a warning and doesn't fail the job.
-pub fn Writer.discard_except(self, kept: [RowFile]) {
+pub fn Writer.discard_except(edit self, kept: [RowFile]) {
   claim never uses files except [io.remove]
 
+  // It never removes another job's file, or one that's kept.
+  claim before io.remove(path, _) {
+    any name: Text {
+      path == path_of(old @folder, name)
+        and name.starts_with("{old @job_id}-")
+        and not lists(kept, name)
+    }
+  }
+
+  claim every name in @stored { (old @stored).has(name) and lists(kept, name) }
+
   names = names_of(kept)
+  @stored.retain(name => names.has(name))
   for index in 0..@file_count {
     if names.has(@file_name(index)) { continue }
     io.remove(@path(index), durable: false) catch e {

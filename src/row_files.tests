@@ -57,3 +57,13 @@ test "discarding leaves just the files that are kept" {
   writer.discard_except(files[1..2])
   expect io.list_names("t/rows") == [files[1].name]
 }
+
+test "a change may not list a file that was discarded, list one twice or leave one out" {
+  var writer = Writer.new("t", uuid.nil, 1000)
+  files = write_rows(edit writer, "id", [[:int(1)], [:int(2)], [:int(3)]])
+  writer.discard_except(files[1..])
+  expect writer.has_just([files[2], files[1]])
+  expect not writer.has_just(files[..2])
+  expect not writer.has_just([files[1], files[2], files[2]])
+  expect not writer.has_just([files[1]])
+}
