@@ -85,6 +85,9 @@ fn without_matches(
   if count == file.row_count { return :files([]) }
 
   :files(writer.write(file.group.rule, add => {
-    file.each_row(folder, row => if not filter.matches(row) { add(row) })
+    var reader = file.open(folder)
+    while reader.next() is some(row) {
+      if not filter.matches(row) { add(row) }
+    }
   }))
 }

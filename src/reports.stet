@@ -24,7 +24,10 @@ pub fn print_rows(folder: Path, snapshot: Snapshot, filter: Filter) {
   io.with_stdout(print => {
     print(csv_rows.header_line(snapshot.schema))
     for file in row_files.to_read(snapshot.files, filter) {
-      file.each_row(folder, row => if filter.matches(row) { print(csv_rows.line(row)) })
+      var reader = file.open(folder)
+      while reader.next() is some(row) {
+        if filter.matches(row) { print(csv_rows.line(row)) }
+      }
     }
   })
 }

@@ -1,13 +1,13 @@
 // Row files, which are written once and never changed. Each holds encoded rows, one after another.
-import bytes
 import crc
 import io
 import uuid { Uuid }
-import xxh
+import ./encoding { Buffer, Reader }
 import ./filter { Filter }
 import ./problem { Problem }
 import ./rule { GroupKey, Positive, Rule }
 import ./skipping { Group, no_match_is_skipped }
+import ./stored { Stored }
 import ./value { Row }
 
 // What a manifest says about a row file.
@@ -35,24 +35,43 @@ pub proof fn no_needed_file_is_skipped(files: [RowFile], filter: Filter, file: R
   no_match_is_skipped(file.group, filter, row)
 }
 
-// The whole file is checked before its first row is passed on.
-pub fn RowFile.each_row<E>(self, folder: Path, visit: fn(Row) fails E) {
+// Fails unless the whole file is as it was written.
+fn RowFile.read(self, folder: Path) -> List<u8> {
   contents = io.read(path_of(folder, @name))
   if contents.size != @size or crc.crc32c(0, contents) != @checksum {
     fail Problem.damaged("row file {@name} doesn't match its checksum")
   }
 
-  var at = 0
-  while at < contents.size {
-    row = bytes.try_decode_at<Row>(contents, edit at)
-      else fail Problem.damaged("row file {@name} can't be decoded")
-    visit(row)
+  contents
+}
+
+// The whole file is checked before its first row is read.
+pub fn RowFile.open(self, folder: Path) -> Reader {
+  claim if succeeds { result.done.is_empty() }
+  claim every stored: Stored {
+    if succeeds and stored.is_on_disk() { result.is_reading(stored.rows(self)) }
   }
+
+  Reader.new(@name, @read(folder))
 }
 
 pub fn RowFile.count_matches(self, folder: Path, filter: Filter) -> Int {
-  var count = 0
-  @each_row(folder, row => if filter.matches(row) { count += 1 })
+  claim every stored: Stored {
+    if succeeds and stored.is_on_disk() {
+      result == stored.rows(self).count(row => filter.matches(row))
+    }
+  }
+
+  var reader = @open(folder), count = 0
+  while reader.next() is some(row) {
+    invariant count == reader.done.count(earlier => filter.matches(earlier))
+    invariant every stored: Stored {
+      if stored.is_on_disk() { reader.is_reading(stored.rows(self)) }
+    }
+
+    if filter.matches(row) { count += 1 }
+  }
+
   count
 }
 
@@ -78,17 +97,6 @@ pub fn Writer.new(
   Writer { folder, job_id, full_size, buffer_size: max(buffer_size, full_size) }
 }
 
-type Buffer { contents: List<u8> = [], row_count: Size = 0, fingerprint: u64 = 0 }
-
-// Returns the number of bytes that the row takes.
-fn Buffer.add(edit self, row: Row) -> Int {
-  start = @contents.size
-  bytes.encode_to(row, edit @contents)
-  @row_count += 1
-  @fingerprint = @fingerprint +% xxh.xxh64(@contents[start..])
-  @contents.size - start
-}
-
 // Calls `fill` with a function that adds a row, and returns the files that hold those rows.
 pub fn Writer.write<E>(
   edit self,
@@ -98,7 +106,7 @@ pub fn Writer.write<E>(
   var buffers = Map<GroupKey, Buffer>(), buffered = 0, files = List<RowFile>()
   fill(row => {
     key = rule.key_of(row)
-    edit buffer = buffers.get_or_insert(key, Buffer {})
+    edit buffer = buffers.get_or_insert(key, Buffer.new())
     buffered += buffer.add(row)
     if buffer.contents.size >= @full_size {
       buffered -= buffer.contents.size

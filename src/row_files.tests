@@ -20,10 +20,11 @@ test "every row is written once, in a file of its own group" (
   var writer = Writer.new("t", uuid.nil, full_size, buffer_size), found = List<Row>()
   for file in write_rows(edit writer, "bucket(id, 3)", rows) {
     before = found.size
-    file.each_row("t", row => {
+    var reader = file.open("t")
+    while reader.next() is some(row) {
       expect file.group.rule.key_of(row) == file.group.key
       found.push(row)
-    })
+    }
 
     expect found.size - before == file.row_count
   }
@@ -40,15 +41,14 @@ test "files are closed early when the buffer is full" {
 }
 
 test "a file that's altered or cut short gives no rows" (position: u8, is_cut: Bool) {
-  var writer = Writer.new("t", uuid.nil, 1000), visits = 0
+  var writer = Writer.new("t", uuid.nil, 1000)
   file = write_rows(edit writer, "", [[:int(1)], [:text("two")]])[0]
   var contents = io.read("t/rows/{file.name}")
   at = Int(position) % contents.size
   if is_cut { contents.truncate(at) } else { contents[at] ^= 1 }
   io.save("t/rows/{file.name}", contents)
 
-  expect file.each_row("t", _ => visits += 1) fails Problem.damaged(_)
-  expect visits == 0
+  expect file.open("t") fails Problem.damaged(_)
 }
 
 test "discarding leaves just the files that are kept" {

@@ -15,7 +15,10 @@ pub fn tidy(edit transaction: Transaction, filter: Filter, regroups: Bool) -> Ou
     for merge in choose_merges(snapshot, filter, regroups) {
       change.removed.extend(merge.files)
       change.rewritten.append(writer.write(merge.rule, add => {
-        for file in merge.files { file.each_row(folder, row => add(row)) }
+        for file in merge.files {
+          var reader = file.open(folder)
+          while reader.next() is some(row) { add(row) }
+        }
       }))
     }
 
