@@ -1,4 +1,5 @@
 // The jobs that change a table's rows or its rule.
+import ./batch { Batch }
 import ./commit { Outcome, Transaction }
 import ./csv_rows
 import ./filter { Filter }
@@ -32,19 +33,16 @@ pub fn set_rule(edit transaction: Transaction, rule: Rule) -> Outcome {
 }
 
 fn write_input(edit transaction: Transaction, source: Path?, allowed: Filter) -> List<RowFile> {
-  schema = transaction.snapshot.schema
-  transaction.writer.write(transaction.snapshot.rule, add => {
-    csv_rows.each_row(source, schema, (row, line) => {
-      if not allowed.matches(row) {
-        fail csv_rows.invalid_line(
-          line,
-          "the row doesn't match the filter that's being overwritten",
-        )
-      }
+  var batch = Batch.new(transaction.snapshot.rule)
+  csv_rows.each_row(source, transaction.snapshot.schema, (row, line) => {
+    if not allowed.matches(row) {
+      fail csv_rows.invalid_line(line, "the row doesn't match the filter that's being overwritten")
+    }
 
-      add(row)
-    })
+    batch.add(row, edit transaction.writer)
   })
+
+  batch.finish(edit transaction.writer)
 }
 
 // Commits `addition` together with the deletion of the target's rows.
@@ -84,10 +82,10 @@ fn without_matches(
   if count == 0 { return :not_needed }
   if count == file.row_count { return :files([]) }
 
-  :files(writer.write(file.group.rule, add => {
-    var reader = file.open(folder)
-    while reader.next() is some(row) {
-      if not filter.matches(row) { add(row) }
-    }
-  }))
+  var reader = file.open(folder), batch = Batch.new(file.group.rule)
+  while reader.next() is some(row) {
+    if not filter.matches(row) { batch.add(row, edit writer) }
+  }
+
+  :files(batch.finish(edit writer))
 }

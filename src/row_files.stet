@@ -1,11 +1,11 @@
-// Row files, which are written once and never changed. Each holds encoded rows, one after another.
+// Row files, which are written once and never changed.
 import crc
 import io
 import uuid { Uuid }
 import ./encoding { Buffer, Reader }
 import ./filter { Filter }
 import ./problem { Problem }
-import ./rule { GroupKey, Positive, Rule }
+import ./rule { Positive }
 import ./skipping { Group, no_match_is_skipped }
 import ./stored { Stored }
 import ./value { Row }
@@ -37,6 +37,10 @@ pub proof fn no_needed_file_is_skipped(files: [RowFile], filter: Filter, file: R
 
 // Fails unless the whole file is as it was written.
 fn RowFile.read(self, folder: Path) -> List<u8> {
+  claim if succeeds {
+    any io.read(path, _) returned contents { path == path_of(folder, @name) and contents == result }
+  }
+
   contents = io.read(path_of(folder, @name))
   if contents.size != @size or crc.crc32c(0, contents) != @checksum {
     fail Problem.damaged("row file {@name} doesn't match its checksum")
@@ -79,11 +83,11 @@ pub fn RowFile.count_matches(self, folder: Path, filter: Filter) -> Int {
 pub type Writer {
   folder: Path,
   job_id: Uuid,
-  full_size: Positive,
-  buffer_size: Positive,
+  pub readonly full_size: Positive,
+  pub readonly buffer_size: Positive,
   file_count: Size = 0,
   synced_count: Size = 0,
-  stored: Set<Text> = Set(),  // The names of the files that it has created and not discarded.
+  names: Set<Text> = Set(),  // The files that it has created and not discarded.
 }
 
 // A file is closed once it has `full_size` bytes. All open files are closed early if together they
@@ -97,39 +101,25 @@ pub fn Writer.new(
   Writer { folder, job_id, full_size, buffer_size: max(buffer_size, full_size) }
 }
 
-// Calls `fill` with a function that adds a row, and returns the files that hold those rows.
-pub fn Writer.write<E>(
-  edit self,
-  rule: Rule,
-  fill: fn(fn(Row) fails io.Error) fails E | io.Error,
-) -> List<RowFile> {
-  var buffers = Map<GroupKey, Buffer>(), buffered = 0, files = List<RowFile>()
-  fill(row => {
-    key = rule.key_of(row)
-    edit buffer = buffers.get_or_insert(key, Buffer.new())
-    buffered += buffer.add(row)
-    if buffer.contents.size >= @full_size {
-      buffered -= buffer.contents.size
-      files.push(@save(Group { rule, key }, buffer))
-      _ = buffers.swap_remove(key)
-    } else if buffered > @buffer_size {
-      files.append(@save_all(rule, replace(edit buffers, Map())))
-      buffered = 0
-    }
-  })
+pub fn Writer.save(edit self, take group: Group, buffer: Buffer) -> RowFile {
+  // Skipping relies on this.
+  proved require every row in buffer.rows { group.has(row) }
 
-  files + @save_all(rule, buffers)
-}
+  // It writes the buffer, once, to a new file that has the result's name.
+  claim if succeeds {
+    any io.create_new(path, _) returned _ { path == path_of(@folder, result.name) }
+  }
 
-fn Writer.save_all(edit self, rule: Rule, buffers: Map<GroupKey, Buffer>) -> List<RowFile> {
-  buffers.map((key, buffer) => @save(Group { rule, key }, buffer))
-}
+  claim before io.File.add(_, contents) { contents == buffer.contents }
+  claim if succeeds { io.File.add.calls.size == 1 and io.File.add returned _ }
+  claim if succeeds {
+    result.group == old group and result.row_count == buffer.rows.size
+  }
 
-fn Writer.save(edit self, take group: Group, buffer: Buffer) -> RowFile {
   name = @file_name(@file_count)
   file = io.create_new(@path(@file_count), replacing: none)
   @file_count += 1
-  @stored.add(name)
+  @names.add(name)
   file.add(buffer.contents)
   RowFile {
     name,
@@ -146,7 +136,7 @@ fn Writer.path(self, index: Int) -> Path { path_of(@folder, @file_name(index)) }
 
 // Whether these are the files that it has written and not discarded, with none listed twice.
 pub fn Writer.has_just(self, files: [RowFile]) -> Bool {
-  files.size == @stored.size and names_of(files) == @stored
+  files.size == @names.size and names_of(files) == @names
 }
 
 // Makes all the files so far survive a power cut.
@@ -171,12 +161,12 @@ pub fn Writer.discard_except(edit self, kept: [RowFile]) {
     }
   }
 
-  claim every name in @stored { (old @stored).has(name) and lists(kept, name) }
+  claim every name in @names { (old @names).has(name) and lists(kept, name) }
 
-  names = names_of(kept)
-  @stored.retain(name => names.has(name))
+  kept_names = names_of(kept)
+  @names.retain(name => kept_names.has(name))
   for index in 0..@file_count {
-    if names.has(@file_name(index)) { continue }
+    if kept_names.has(@file_name(index)) { continue }
     io.remove(@path(index), durable: false) catch e {
       Log.line("warning: a file is left over: {e}")
     }

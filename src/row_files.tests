@@ -1,13 +1,8 @@
 import system { FakeDisk }
-import ./samples { orders }
+import ./samples { write_rows }
 import ./value { Value }
 
 with Fs, Disk, FileInfo, FileControl = FakeDisk.new()
-
-fn write_rows(edit writer: Writer, rule: Str, rows: [Row]) -> List<RowFile> {
-  io.make_folders("t/rows")
-  writer.write(Rule.parse(rule, orders()), add => for row in rows { add(row) })
-}
 
 type SmallSize = Int where 1 <= it <= 200
 

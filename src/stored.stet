@@ -1,6 +1,6 @@
 // The words in which claims speak of the rows in files. Nothing here is compiled.
 import ./encoding { encoded }
-import ./row_files { RowFile }
+import ./row_files { RowFile, Writer }
 import ./value { Row }
 
 // The rows of each file, by its name. A proof can't see the disk, so a claim about rows is made for
@@ -9,7 +9,22 @@ pub spec data Stored { files: SpecMap<Text, List<Row>> }
 
 pub spec fn Stored.rows(self, file: RowFile) -> [Row] { @files.get(file.name) else [] }
 
-// Whether every file that has been read so far had these rows.
+// Whether every file that has been read or written so far had these rows.
 pub spec fn Stored.is_on_disk(self) -> Bool {
-  every RowFile.read(file, _) returned contents { contents == encoded(@rows(file)) }
+  (every RowFile.read(file, _) returned contents { contents == encoded(@rows(file)) })
+    and every Writer.save(_, _, buffer) returned file { buffer.rows == @rows(file) }
+}
+
+// How many times the row is in these files.
+pub spec fn Stored.count(self, files: [RowFile], row: Row) -> Int {
+  files.sum(file => @rows(file).count_of(row))
+}
+
+// Whether the file has the group and the number of rows that its entry says.
+pub spec fn Stored.fits(self, file: RowFile) -> Bool {
+  @rows(file).size == file.row_count and every row in @rows(file) { file.group.has(row) }
+}
+
+pub spec fn Stored.fits_all(self, files: [RowFile]) -> Bool {
+  every file in files { @fits(file) }
 }

@@ -1,8 +1,9 @@
 // Tidying, which moves rows into fewer or better grouped files.
+import ./batch { Batch }
 import ./commit { Outcome, Transaction }
 import ./filter { Filter }
 import ./manifest { Change, Snapshot }
-import ./row_files { RowFile }
+import ./row_files { RowFile, Writer }
 import ./rule { Rule }
 import ./skipping { Group }
 
@@ -14,12 +15,7 @@ pub fn tidy(edit transaction: Transaction, filter: Filter, regroups: Bool) -> Ou
     var change = Change { action: :tidy }
     for merge in choose_merges(snapshot, filter, regroups) {
       change.removed.extend(merge.files)
-      change.rewritten.append(writer.write(merge.rule, add => {
-        for file in merge.files {
-          var reader = file.open(folder)
-          while reader.next() is some(row) { add(row) }
-        }
-      }))
+      change.rewritten.append(merge.write(folder, edit writer))
     }
 
     change
@@ -28,6 +24,16 @@ pub fn tidy(edit transaction: Transaction, filter: Filter, regroups: Bool) -> Ou
 
 // Files to rewrite together, and the rule to group their rows by.
 data Merge { files: List<RowFile>, rule: Rule }
+
+fn Merge.write(self, folder: Path, edit writer: Writer) -> List<RowFile> {
+  var batch = Batch.new(@rule)
+  for file in @files {
+    var reader = file.open(folder)
+    while reader.next() is some(row) { batch.add(row, edit writer) }
+  }
+
+  batch.finish(edit writer)
+}
 
 // A merge of one group leaves at most one small file, so tidying again finds nothing to do there.
 fn choose_merges(snapshot: Snapshot, filter: Filter, regroups: Bool) -> List<Merge> {
