@@ -1,19 +1,26 @@
 // Decides whether a commit that beat a job is a real conflict. The files' groups rule out most
 // commits, and for the rest, the rows themselves decide.
 import ./filter { Filter }
-import ./filter_syntax
 import ./manifest { Change, Manifest }
 import ./problem { Problem }
 import ./row_files { RowFile, names_of }
 import ./schema { Schema }
+import ./stored { Stored, skipped_file_has_no_match }
+import ./value { Row }
 
 // The rows that a job read or replaces: those that match `filter`, and all those in `moved_files`.
 pub type Footprint { filter: Filter = :constant(false), moved_files: Set<Text> = Set() }
 
 pub fn Footprint.new() -> Footprint { Footprint {} }
 
+pub spec fn Footprint.has(self, row: Row) -> Bool { @filter.matches(row) }
+
 // This covers rows that would match as well as those that do, since their absence was read too.
 pub fn Footprint.add_rows(edit self, take filter: Filter) {
+  claim every row: Row {
+    @has(row) == ((old self).has(row) or (old filter).matches(row))
+  }
+
   @filter = :either(replace(edit @filter, :constant(false)), filter)
 }
 
@@ -23,20 +30,58 @@ pub fn Footprint.set_plan(edit self, change: Change) {
   if change.deleted is none { @moved_files = names_of(change.removed) }
 }
 
+// Whether the commit added this row to the table, or deleted it.
+pub spec fn changes_row(change: Change, row: Row, schema: Schema, stored: Stored) -> Bool {
+  stored.has(change.inserted, row)
+    or (stored.has(change.removed, row)
+      and change.deleted_filter(schema) is some(filter)
+      and filter.matches(row))
+}
+
 // Fails with :conflict if the winner changed any of the rows.
 pub fn Footprint.check(edit self, folder: Path, schema: Schema, winner: Manifest) {
+  // A winner passes only if it added and deleted none of the rows that the job read or replaces.
+  claim every stored: Stored {
+    if succeeds
+        and stored.is_on_disk()
+        and stored.fits_all(winner.change.inserted)
+        and stored.fits_all(winner.change.removed) {
+      every row: Row {
+        not (@has(row) and changes_row(winner.change, row, schema, stored))
+      }
+    }
+  }
+
+  // Nor may it delete from a file whose rows the job moves, wherever other tidies have put those.
+  spec took_rows = winner.change.removed.any(file => (old @moved_files).has(file.name))
+  claim if succeeds and took_rows {
+    winner.change.deleted is none
+      and every file in winner.change.rewritten { @moved_files.has(file.name) }
+  }
+
+  // There's no other reason for a conflict.
+  claim every stored: Stored {
+    if fails Problem.conflict(_) and stored.is_on_disk() {
+      (took_rows and winner.change.deleted is not none) or any row: Row {
+        @has(row) and changes_row(winner.change, row, schema, stored)
+      }
+    }
+  }
+
+  // The footprint never shrinks.
+  claim @filter == old @filter and @moved_files.has_all(old @moved_files)
+
   if has_match(folder, winner.change.inserted, @filter) { fail conflict(winner, "added") }
 
   took_moved_file = winner.change.removed.any(file => @moved_files.has(file.name))
-  text = winner.change.deleted else {
+  if winner.change.deleted is none {
     // Another tidy changes no rows, but later winners will find this job's in its new files.
     if took_moved_file { @moved_files.add_all(names_of(winner.change.rewritten)) }
     return
   }
 
-  deleted = filter_syntax.parse(text, schema) catch _ {
-    fail Problem.damaged("manifest {winner.number} has a filter that can't be read")
-  }
+  deleted = winner.change.deleted_filter(schema)
+    else fail Problem.damaged("manifest {winner.number} has a filter that can't be read")
 
   if took_moved_file or has_match(folder, winner.change.removed, :both(deleted, @filter)) {
     fail conflict(winner, "deleted")
@@ -44,7 +89,28 @@ pub fn Footprint.check(edit self, folder: Path, schema: Schema, winner: Manifest
 }
 
 fn has_match(folder: Path, files: [RowFile], filter: Filter) -> Bool {
-  row_files.to_read(files, filter).any(file => file.count_matches(folder, filter) > 0)
+  claim every stored: Stored {
+    if succeeds and stored.is_on_disk() {
+      if result {
+        any row: Row { stored.has(files, row) and filter.matches(row) }
+      } else if stored.fits_all(files) {
+        every file in files { stored.has_no_match(file, filter) }
+      }
+    }
+  }
+
+  for at, file in files {
+    invariant every stored: Stored {
+      if stored.is_on_disk() and stored.fits_all(files) {
+        every earlier in files[..at] { stored.has_no_match(earlier, filter) }
+      }
+    }
+
+    proof skipped_file_has_no_match(file, filter)
+    if file.group.may_match(filter) and file.count_matches(folder, filter) > 0 { return true }
+  }
+
+  false
 }
 
 fn conflict(winner: Manifest, verb: Str) -> Problem {

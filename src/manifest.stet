@@ -2,6 +2,8 @@
 import crc
 import json { Json }
 import uuid { Uuid }
+import ./filter { Filter }
+import ./filter_syntax
 import ./row_files { RowFile, lists, names_of, total_fingerprint, total_rows }
 import ./rule { Positive, Rule }
 import ./schema { Schema }
@@ -36,6 +38,11 @@ pub fn Change.new_files(self) -> List<RowFile> { @rewritten + @inserted }
 // The table's files after this change, if they were `files` before it.
 pub spec fn Change.applied_to(self, files: [RowFile]) -> [RowFile] {
   files.filter(file => not lists(@removed, file.name)) + @rewritten + @inserted
+}
+
+// Returns none if the change deletes nothing, or if its filter can't be read.
+pub fn Change.deleted_filter(self, schema: Schema) -> Filter? {
+  filter_syntax.parse(try @deleted, schema) catch _ { return none }
 }
 
 pub fn Change.deleted_count(self) -> Int { total_rows(@removed) - total_rows(@rewritten) }
