@@ -2,11 +2,13 @@
 import uuid
 import ./conflicts { Footprint }
 import ./filter { Filter }
+import ./filter_syntax
 import ./history { is_history }
 import ./manifest { Change, Job, Manifest, Snapshot }
 import ./problem { Problem }
 import ./row_files { Writer }
 import ./rule { Positive }
+import ./value { Row }
 
 // A job in progress. Its snapshot starts as the one that it's based on, and moves forward past each
 // commit that beats it.
@@ -43,6 +45,13 @@ pub fn run<E>(
 // The job won't commit if a commit since its base has added or deleted a row that matches.
 pub fn Transaction.depend_on(edit self, take filter: Filter) { @footprint.add_rows(filter) }
 
+// Whether the job depends on every row that matches the filter with this text.
+pub spec fn Transaction.depends_on(self, text: Str) -> Bool {
+  filter_syntax.try_parse(text, @snapshot.schema) is some(filter) and every row: Row {
+    if filter.matches(row) { @footprint.has(row) }
+  }
+}
+
 // `plan` writes any files that replace the snapshot's, and returns the change. It's called again if
 // a winner has moved the rows to other files without a conflict. There's no limit on attempts,
 // since one is only lost when another job has finished.
@@ -50,11 +59,13 @@ pub fn Transaction.commit<E>(
   edit self,
   plan: fn(Snapshot, edit Writer) -> Change fails E,
 ) -> Outcome {
-  // A job never claims a number until every commit since its base has passed the conflict check.
-  claim before history.try_claim(_, manifest) {
-    every number in (old @snapshot.number + 1)..manifest.number {
-      any Footprint.check(_, _, _, winner) returned _ { winner.number == number }
-    }
+  // A job never claims a number, or says that there's nothing to change, until every commit since
+  // its base has passed the conflict check for all the rows that it depends on.
+  claim before history.try_claim(_, manifest) { (old self).is_checked_to(manifest.number - 1) }
+  claim if succeeds and result is :unchanged(number) {
+    (old self).is_checked_to(number)
+      and last history.latest_listed returned latest
+      and latest <= number
   }
 
   // Its manifest fits the table as the last winner left it, however stale the job's base was.
@@ -109,6 +120,14 @@ pub fn Transaction.commit<E>(
     manifest = Manifest.after(@snapshot, copy change, @job, Clock.now())
     if history.try_claim(@folder, manifest) { return :committed(manifest.number) }
     newest_seen = manifest.number  // A shared folder's listing may not show the winner yet.
+  }
+}
+
+spec fn Transaction.is_checked_to(self, latest: Int) -> Bool {
+  every number in (@snapshot.number + 1)..(latest + 1) {
+    any Footprint.check(footprint, _, schema, winner) returned _ {
+      winner.number == number and schema == @snapshot.schema and footprint.has_rows_of(@footprint)
+    }
   }
 }
 

@@ -15,6 +15,8 @@ pub fn Footprint.new() -> Footprint { Footprint {} }
 
 pub spec fn Footprint.has(self, row: Row) -> Bool { @filter.matches(row) }
 
+pub spec fn Footprint.has_rows_of(self, other: Footprint) -> Bool { @filter == other.filter }
+
 // This covers rows that would match as well as those that do, since their absence was read too.
 pub fn Footprint.add_rows(edit self, take filter: Filter) {
   claim every row: Row {

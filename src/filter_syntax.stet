@@ -16,6 +16,10 @@ pub fn parse(text: Str, schema: Schema) -> Filter {
   filter
 }
 
+pub fn try_parse(text: Str, schema: Schema) -> Filter? {
+  parse(text, schema) catch _ { return none }
+}
+
 fn parse_alternatives(edit input: scan.Scanner, schema: Schema) -> Filter {
   max_depth 1000  // This keeps the parser within its stack.
 

@@ -62,12 +62,13 @@ spec fn agrees(manifest: Manifest, snapshots: [Snapshot]) -> Bool {
 
 // Returns the table as of the chosen manifest, or else the latest.
 pub fn load(folder: Path, chosen: Positive?) -> Snapshot {
-  // It's the snapshot that was asked for, whichever checkpoint it was built from.
+  claim if succeeds {
+    any latest_number(_) returned latest { result.number == (chosen else latest) }
+  }
+
+  // It's the same snapshot whichever checkpoint it was built from.
   claim every snapshots: List<Snapshot> {
-    if succeeds and is_history(snapshots) {
-      result.is_in(snapshots)
-        and any latest_number(_) returned latest { result.number == (chosen else latest) }
-    }
+    if succeeds and is_history(snapshots) { result.is_in(snapshots) }
   }
 
   latest = latest_number(folder)
@@ -86,9 +87,14 @@ pub fn load(folder: Path, chosen: Positive?) -> Snapshot {
     manifest = read_manifest(folder, earlier + 1)
     if take manifest.checkpoint is some(checkpoint) {
       var snapshot = checkpoint
+      if snapshot.number != manifest.number {
+        fail Problem.damaged("manifest {manifest.number} has another's checkpoint")
+      }
+
       for at, change in reverse later {
+        invariant snapshot.number == wanted - at
         invariant every snapshots: List<Snapshot> {
-          if is_history(snapshots) { snapshot.is_in(snapshots) and snapshot.number == wanted - at }
+          if is_history(snapshots) { snapshot.is_in(snapshots) }
         }
 
         snapshot.apply(change)

@@ -71,3 +71,9 @@ test "a manifest with any bit changed is refused" (position: u16, bit: u8) {
   io.save("t/manifests/0000000002", contents)
   expect load("t", none) fails Problem.damaged(_)
 }
+
+test "a checkpoint under the wrong number is refused" {
+  empty = create_table()
+  expect try_claim("t", Manifest { ..appending(empty, 1), checkpoint: empty })
+  expect load("t", 2) fails Problem.damaged(_)
+}

@@ -9,11 +9,11 @@ import ./filter_syntax
 import ./history
 import ./jobs { Target }
 import ./manifest { Manifest, Snapshot }
-import ./options { Create, Options, Read, Write }
+import ./options { Command, Create, Options, Read, Write }
 import ./problem { Problem }
 import ./reports
 import ./row_files
-import ./rule { Rule }
+import ./rule { Positive, Rule }
 import ./schema { Schema }
 import ./tidy
 
@@ -61,7 +61,39 @@ fn report_error(exit_code: u8, message: Str) -> u8 {
   io.report(exit_code, "filetable: {system.unquoted_line(message)}")
 }
 
+// The filters for the rows that a command reads or replaces.
+spec fn needed_filters(command: Command) -> [Text] {
+  match command {
+    :append(_, write) | :set_rule(_, write) => write.reads
+    :overwrite(text, _, write) | :delete(text, write) => write.reads + [text]
+    :create(_, _) | :tidy(_) | :scan(_) | :explain(_) | :files(_) | :show | :log | :latest => []
+  }
+}
+
+spec fn chosen_base(command: Command) -> Positive? {
+  match command {
+    :append(_, write) | :set_rule(_, write) | :overwrite(_, _, write) | :delete(_, write) =>
+      write.base
+    :tidy(how) => how.base
+    :create(_, _) | :scan(_) | :explain(_) | :files(_) | :show | :log | :latest => none
+  }
+}
+
 fn run(arguments: Options) {
+  // A job is checked from its --base, for each --read and for the rows that it replaces.
+  claim before Transaction.commit(job, _) {
+    if chosen_base(arguments.command) is some(base) { job.snapshot.number == base }
+  }
+
+  claim before Transaction.commit(job, _) {
+    every text in needed_filters(arguments.command) { job.depends_on(text) }
+  }
+
+  // The text that other jobs will check is that of the filter which chooses the rows.
+  claim before jobs.replace_rows(job, target, _) {
+    filter_syntax.try_parse(target.text, job.snapshot.schema) == target.filter
+  }
+
   folder = arguments.folder.path()
   match arguments.command {
     :create(columns, create) => create_table(folder, columns, create)
@@ -112,7 +144,9 @@ fn create_table(folder: Path, columns: Str, create: Create) {
 fn run_job<E>(folder: Path, write: Write, work: fn(edit Transaction) -> Outcome fails E | Problem) {
   base = history.load(folder, write.base)
   outcome = commit.run(folder, base, write.label, (edit job) => {
-    for text in write.reads {
+    for at, text in write.reads {
+      invariant every earlier in write.reads[..at] { job.depends_on(earlier) }
+
       job.depend_on(parse_filter("--read", text, job.snapshot.schema))
     }
 

@@ -42,7 +42,7 @@ pub spec fn Change.applied_to(self, files: [RowFile]) -> [RowFile] {
 
 // Returns none if the change deletes nothing, or if its filter can't be read.
 pub fn Change.deleted_filter(self, schema: Schema) -> Filter? {
-  filter_syntax.parse(try @deleted, schema) catch _ { return none }
+  filter_syntax.try_parse(try @deleted, schema)
 }
 
 pub fn Change.deleted_count(self) -> Int { total_rows(@removed) - total_rows(@rewritten) }
