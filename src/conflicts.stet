@@ -91,6 +91,7 @@ pub fn Footprint.check(edit self, folder: Path, schema: Schema, winner: Manifest
 }
 
 fn has_match(folder: Path, files: [RowFile], filter: Filter) -> Bool {
+  claim never fails Problem.conflict(_)
   claim every stored: Stored {
     if succeeds and stored.is_on_disk() {
       if result {

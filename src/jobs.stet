@@ -2,7 +2,9 @@
 import ./batch { Batch }
 import ./commit { Outcome, Transaction }
 import ./csv_rows
+import ./deletion { Deletion, Rewrite }
 import ./filter { Filter }
+import ./history
 import ./manifest { Change }
 import ./row_files { RowFile, Writer }
 import ./rule { Rule }
@@ -47,45 +49,20 @@ fn write_input(edit transaction: Transaction, source: Path?, allowed: Filter) ->
 
 // Commits `addition` together with the deletion of the target's rows.
 fn replace_rows(edit transaction: Transaction, target: Target, addition: Change) -> Outcome {
-  folder = transaction.folder
-  transaction.depend_on(target.filter)
-
-  // These are kept between attempts, so that a retry only works on the files that are new to it.
-  var replacements = Map<Text, Replacement>()
-  transaction.commit((snapshot, edit writer) => {
-    var change = Change { ..addition, deleted: target.text }
-    for file in row_files.to_read(snapshot.files, target.filter) {
-      if not replacements.has(file.name) {
-        replacements[file.name] = without_matches(folder, file, target.filter, edit writer)
-      }
-
-      if replacements.get(file.name) is some(:files(survivors)) {
-        change.removed.push(file)
-        change.rewritten.extend(survivors)
-      }
+  claim before history.try_claim(_, manifest) {
+    any Deletion.plan(deletion, _, _) returned planned {
+      deletion.filter == target.filter
+        and manifest.change.deleted == target.text
+        and manifest.change.removed == planned.removed
+        and manifest.change.rewritten == planned.rewritten
+        and manifest.change.inserted == addition.inserted
     }
-
-    change
-  })
-}
-
-type Replacement = not_needed | files(List<RowFile>)
-
-// The rows that are left stay under the file's own rule, so one file never becomes many.
-fn without_matches(
-  folder: Path,
-  file: RowFile,
-  filter: Filter,
-  edit writer: Writer,
-) -> Replacement {
-  count = file.count_matches(folder, filter)
-  if count == 0 { return :not_needed }
-  if count == file.row_count { return :files([]) }
-
-  var reader = file.open(folder), batch = Batch.new(file.group.rule)
-  while reader.next() is some(row) {
-    if not filter.matches(row) { batch.add(row, edit writer) }
   }
 
-  :files(batch.finish(edit writer))
+  transaction.depend_on(target.filter)
+  var deletion = Deletion.new(transaction.folder, target.filter)
+  transaction.commit((snapshot, edit writer) => {
+    Rewrite { removed, rewritten } = deletion.plan(snapshot.files, edit writer)
+    Change { ..addition, deleted: target.text, removed, rewritten }
+  })
 }

@@ -63,6 +63,7 @@ pub fn RowFile.count_matches(self, folder: Path, filter: Filter) -> Int {
   claim every stored: Stored {
     if succeeds and stored.is_on_disk() {
       result == stored.rows(self).count(row => filter.matches(row))
+        and @row_count == stored.rows(self).size
     }
   }
 

@@ -1,4 +1,4 @@
-// The words in which claims speak of the rows in files. Nothing here is compiled.
+// The words in which claims speak of the rows in files. Nothing here ever runs.
 import ./encoding { encoded }
 import ./filter { Filter }
 import ./row_files { RowFile, Writer }
@@ -7,14 +7,21 @@ import ./value { Row }
 
 // The rows of each file, by its name. A proof can't see the disk, so a claim about rows is made for
 // every Stored that `is_on_disk`.
-pub spec data Stored { files: SpecMap<Text, List<Row>> }
+pub data Stored { files: Map<Text, List<Row>> }
 
-pub spec fn Stored.rows(self, file: RowFile) -> [Row] { @files.get(file.name) else [] }
+pub spec fn Stored.rows(self, file: RowFile) -> [Row] { @rows_named(file.name) }
+
+pub spec fn Stored.rows_named(self, name: Text) -> [Row] {
+  claim every row in result { row.size <= Size.max_items() }
+
+  @files.get(name) else []
+}
 
 // Whether every file that has been read or written so far had these rows.
 pub spec fn Stored.is_on_disk(self) -> Bool {
-  (every RowFile.read(file, _) returned contents { contents == encoded(@rows(file)) })
-    and every Writer.save(_, _, buffer) returned file { buffer.rows == @rows(file) }
+  (every RowFile.read(file, _) returned contents {
+    contents == encoded(@rows(file)) and file.row_count == @rows(file).size
+  }) and every Writer.save(_, _, buffer) returned file { buffer.rows == @rows(file) }
 }
 
 // How many times the row is in these files.
