@@ -1,5 +1,6 @@
 // Sorts rows into files by a rule, so that each file has rows of just one group.
 import ./encoding { Buffer }
+import ./filter { Filter }
 import ./row_files { RowFile, Writer }
 import ./rule { GroupKey, Rule, is_key_of }
 import ./skipping { Group }
@@ -55,6 +56,45 @@ pub fn Batch.add(edit self, row: Row, edit writer: Writer) {
     @close(key, edit writer)
   } else if @buffered_bytes > writer.buffer_size {
     @close_all(edit writer)
+  }
+}
+
+// Adds the file's rows, other than those that match `without`.
+pub fn Batch.add_file(
+  edit self,
+  folder: Path,
+  file: RowFile,
+  edit writer: Writer,
+  without: Filter,
+) {
+  claim every stored: Stored {
+    if succeeds and stored.is_on_disk() {
+      @has_gained(old self, stored.rows(file), without, stored)
+    }
+  }
+
+  var reader = file.open(folder)
+  while reader.next() is some(row) {
+    invariant every stored: Stored {
+      if stored.is_on_disk() {
+        reader.is_reading(stored.rows(file)) and @has_gained(old self, reader.done, without, stored)
+      }
+    }
+
+    if not without.matches(row) { @add(row, edit writer) }
+  }
+}
+
+spec fn Batch.has_gained(
+  self,
+  earlier: Batch,
+  rows: [Row],
+  without: Filter,
+  stored: Stored,
+) -> Bool {
+  (@fits(stored) or not earlier.fits(stored)) and every row: Row {
+    @count(stored, row)
+      == earlier.count(stored, row) + if without.matches(row) { 0 } else { rows.count_of(row) }
   }
 }
 

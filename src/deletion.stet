@@ -111,19 +111,7 @@ fn without_matches(
   if count == 0 { return :not_needed }
   if count == file.row_count { return :files([]) }
 
-  var reader = file.open(folder), batch = Batch.new(file.group.rule)
-  while reader.next() is some(row) {
-    invariant every stored: Stored {
-      if stored.is_on_disk() {
-        reader.is_reading(stored.rows(file)) and batch.fits(stored) and every other: Row {
-          batch.count(stored, other)
-            == if filter.matches(other) { 0 } else { reader.done.count_of(other) }
-        }
-      }
-    }
-
-    if not filter.matches(row) { batch.add(row, edit writer) }
-  }
-
+  var batch = Batch.new(file.group.rule)
+  batch.add_file(folder, file, edit writer, without: filter)
   :files(batch.finish(edit writer))
 }

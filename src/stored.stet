@@ -38,6 +38,11 @@ pub spec fn Stored.fits_all(self, files: [RowFile]) -> Bool {
   every file in files { @fits(file) }
 }
 
+// Whether the copies have each row as many times as the originals, and in its own group.
+pub spec fn Stored.is_copy(self, copies: [RowFile], originals: [RowFile]) -> Bool {
+  @fits_all(copies) and every row: Row { @count(copies, row) == @count(originals, row) }
+}
+
 pub spec fn Stored.has(self, files: [RowFile], row: Row) -> Bool {
   any file in files { @rows(file).has(row) }
 }

@@ -2,34 +2,71 @@
 import ./batch { Batch }
 import ./commit { Outcome, Transaction }
 import ./filter { Filter }
+import ./history
 import ./manifest { Change, Snapshot }
 import ./row_files { RowFile, Writer }
 import ./rule { Rule }
 import ./skipping { Group }
+import ./stored { Stored }
+import ./value { Row }
 
 // Merges the small files of each group. With `regroups`, it also moves the rows in files of other
 // rules into the current rule's groups. The filter only chooses files, which are moved whole.
 pub fn tidy(edit transaction: Transaction, filter: Filter, regroups: Bool) -> Outcome {
+  claim before history.try_claim(_, manifest) {
+    any write_merges(_, _, _) returned change { change == manifest.change }
+  }
+
   folder = transaction.folder
   transaction.commit((snapshot, edit writer) => {
-    var change = Change { action: :tidy }
-    for merge in choose_merges(snapshot, filter, regroups) {
-      change.removed.extend(merge.files)
-      change.rewritten.append(merge.write(folder, edit writer))
+    write_merges(folder, choose_merges(snapshot, filter, regroups), edit writer)
+  })
+}
+
+spec fn only_moves_rows(change: Change, stored: Stored) -> Bool {
+  change.inserted.is_empty()
+    and change.deleted is none
+    and change.new_rule is none
+    and stored.is_copy(change.rewritten, change.removed)
+}
+
+fn write_merges(folder: Path, merges: [Merge], edit writer: Writer) -> Change {
+  // The new files have each row as many times as those that they replace.
+  claim every stored: Stored {
+    if succeeds and stored.is_on_disk() { only_moves_rows(result, stored) }
+  }
+
+  var change = Change { action: :tidy }
+  for merge in merges {
+    invariant every stored: Stored {
+      if stored.is_on_disk() { only_moves_rows(change, stored) }
     }
 
-    change
-  })
+    change.removed.extend(merge.files)
+    change.rewritten.append(merge.write(folder, edit writer))
+  }
+
+  change
 }
 
 // Files to rewrite together, and the rule to group their rows by.
 data Merge { files: List<RowFile>, rule: Rule }
 
 fn Merge.write(self, folder: Path, edit writer: Writer) -> List<RowFile> {
+  claim every stored: Stored {
+    if succeeds and stored.is_on_disk() { stored.is_copy(result, @files) }
+  }
+
   var batch = Batch.new(@rule)
-  for file in @files {
-    var reader = file.open(folder)
-    while reader.next() is some(row) { batch.add(row, edit writer) }
+  for at, file in @files {
+    invariant every stored: Stored {
+      if stored.is_on_disk() {
+        batch.fits(stored)
+          and every row: Row { batch.count(stored, row) == stored.count(@files[..at], row) }
+      }
+    }
+
+    batch.add_file(folder, file, edit writer, without: :constant(false))
   }
 
   batch.finish(edit writer)
