@@ -4,9 +4,13 @@ import json { Json }
 import uuid { Uuid }
 import ./filter { Filter }
 import ./filter_syntax
-import ./row_files { RowFile, lists, names_of, total_fingerprint, total_rows }
+import ./row_files { RowFile, are_distinct, lists, names_of, total_fingerprint, total_rows }
 import ./rule { Positive, Rule }
 import ./schema { Schema }
+import ./stored { Stored }
+import ./value { Row }
+
+part manifest_proofs
 
 // The whole table, as of the manifest with this number.
 pub data Snapshot {
@@ -37,7 +41,11 @@ pub fn Change.new_files(self) -> List<RowFile> { @rewritten + @inserted }
 
 // The table's files after this change, if they were `files` before it.
 pub spec fn Change.applied_to(self, files: [RowFile]) -> [RowFile] {
-  files.filter(file => not lists(@removed, file.name)) + @rewritten + @inserted
+  without(files, @removed) + @rewritten + @inserted
+}
+
+spec fn without(files: [RowFile], removed: [RowFile]) -> [RowFile] {
+  files.filter(file => not lists(removed, file.name))
 }
 
 // Returns none if the change deletes nothing, or if its filter can't be read.
@@ -50,7 +58,7 @@ pub fn Change.deleted_count(self) -> Int { total_rows(@removed) - total_rows(@re
 // Whether `rewritten` has just the rows of `removed`, going by their count and their hashes.
 // A file that was listed twice would balance both, and yet double its rows.
 fn Change.keeps_moved_rows(self) -> Bool {
-  names_of(@removed).size == @removed.size
+  are_distinct(@removed)
     and @deleted_count() == 0
     and total_fingerprint(@removed) == total_fingerprint(@rewritten)
 }
@@ -78,10 +86,11 @@ pub fn Manifest.first(take empty: Snapshot, take job: Job, time: Moment) -> Mani
   Manifest { number: 1, job, time, change: Change { action: :create }, checkpoint: empty }
 }
 
-// A manifest that removed a file which had already gone would double rows, or bring deleted ones
-// back.
+// A manifest that removed a file twice, or one that had already gone, would double rows or bring
+// deleted ones back.
 pub spec fn Manifest.can_follow(self, previous: Snapshot) -> Bool {
   @number == previous.number + 1
+    and @change.removed.all_distinct(file => file.name)
     and (every gone in @change.removed { lists(previous.files, gone.name) })
     and (@checkpoint is not some(next) or next.follows(previous, @change))
 }
@@ -95,6 +104,7 @@ pub fn Manifest.after(
   // Only a change that says what it deletes may alter old rows, so a bug in tidying can't commit.
   require change.deleted is not none or change.keeps_moved_rows()
 
+  require are_distinct(change.removed)
   proved require every gone in change.removed { lists(previous.files, gone.name) }
 
   claim result.change == change and result.can_follow(previous)

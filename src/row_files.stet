@@ -137,7 +137,7 @@ fn Writer.path(self, index: Int) -> Path { path_of(@folder, @file_name(index)) }
 
 // Whether these are the files that it has written and not discarded, with none listed twice.
 pub fn Writer.has_just(self, files: [RowFile]) -> Bool {
-  files.size == @names.size and names_of(files) == @names
+  are_distinct(files) and names_of(files) == @names
 }
 
 // Makes all the files so far survive a power cut.
@@ -182,6 +182,12 @@ pub fn names_of(files: [RowFile]) -> Set<Text> {
   claim every name: Text { result.has(name) == lists(files, name) }
 
   Set.of(files.map(file => file.name))
+}
+
+pub fn are_distinct(files: [RowFile]) -> Bool {
+  claim result == files.all_distinct(file => file.name)
+
+  names_of(files).size == files.size
 }
 
 pub fn total_rows(files: [RowFile]) -> Int { files.sum(file => file.row_count) }
