@@ -5,10 +5,12 @@ import ./csv_rows
 import ./filter { Filter }
 import ./history
 import ./manifest { Snapshot }
-import ./row_files { total_rows }
+import ./row_files { RowFile, total_rows }
 import ./rule { Rule }
 import ./schema { Schema }
 import ./skipping { Group }
+import ./stored { Stored, skipped_file_has_no_match }
+import ./value { Row }
 
 // A job that has committed exits with 0 even if it can't say so, or its caller might run it again.
 pub fn print_outcome(outcome: Outcome) {
@@ -23,14 +25,57 @@ pub fn print_outcome(outcome: Outcome) {
 pub fn print_rows(folder: Path, snapshot: Snapshot, filter: Filter) {
   io.with_stdout(print => {
     print(csv_rows.header_line(snapshot.schema))
-    for file in row_files.to_read(snapshot.files, filter) {
-      var reader = file.open(folder)
-      while reader.next() is some(row) {
-        if filter.matches(row) { print(csv_rows.line(row)) }
-      }
-    }
+    print_matches(folder, snapshot.files, filter, print)
   })
 }
+
+fn print_matches(folder: Path, files: [RowFile], filter: Filter, print: fn([u8]) fails io.Error) {
+  // Whatever is skipped, each matching row is printed as often as it's stored, and no other row is.
+  claim every stored: Stored {
+    if succeeds and stored.is_on_disk() and stored.fits_all(files) {
+      has_printed(files, filter, stored)
+    }
+  }
+
+  for at, file in files {
+    invariant every stored: Stored {
+      if stored.is_on_disk() and stored.fits_all(files) { has_printed(files[..at], filter, stored) }
+    }
+
+    proof skipped_file_has_no_match(file, filter)
+    if file.group.may_match(filter) { print_file(folder, file, filter, print) }
+  }
+}
+
+spec fn has_printed(files: [RowFile], filter: Filter, stored: Stored) -> Bool {
+  every row: Row {
+    times_printed(row) == if filter.matches(row) { stored.count(files, row) } else { 0 }
+  }
+}
+
+spec fn times_printed(row: Row) -> Int { print_row(row).calls.size }
+
+fn print_file(folder: Path, file: RowFile, filter: Filter, print: fn([u8]) fails io.Error) {
+  claim every stored: Stored {
+    if succeeds and stored.is_on_disk() { has_printed([file], filter, stored) }
+  }
+
+  var reader = file.open(folder)
+  while reader.next() is some(row) {
+    invariant every stored: Stored {
+      if stored.is_on_disk() { reader.is_reading(stored.rows(file)) }
+    }
+
+    invariant every other: Row {
+      times_printed(other) == if filter.matches(other) { reader.done.count_of(other) } else { 0 }
+    }
+
+    if filter.matches(row) { print_row(row, print) }
+  }
+}
+
+// Claims can count this function's calls, but not a closure's.
+fn print_row(row: Row, print: fn([u8]) fails io.Error) { print(csv_rows.line(row)) }
 
 pub fn print_translations(snapshot: Snapshot, filter: Filter) {
   for rule, files in snapshot.files.group_by(file => file.group.rule) {
