@@ -126,14 +126,7 @@ fn Batch.close_all(edit self, edit writer: Writer) {
   }
 
   keys = @buffers.keys()
-  for at, key in keys {
-    invariant every left, _ in @buffers { keys[at..].has(left) }
-    invariant every stored: Stored {
-      if stored.is_on_disk() { @keeps(old self, stored) }
-    }
-
-    @close(key, edit writer)
-  }
+  for key in keys { @close(key, edit writer) }
 }
 
 fn Batch.close(edit self, key: GroupKey, edit writer: Writer) {

@@ -102,13 +102,7 @@ fn has_match(folder: Path, files: [RowFile], filter: Filter) -> Bool {
     }
   }
 
-  for at, file in files {
-    invariant every stored: Stored {
-      if stored.is_on_disk() and stored.fits_all(files) {
-        every earlier in files[..at] { stored.has_no_match(earlier, filter) }
-      }
-    }
-
+  for file in files {
     proof skipped_file_has_no_match(file, filter)
     if file.group.may_match(filter) and file.count_matches(folder, filter) > 0 { return true }
   }

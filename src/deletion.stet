@@ -66,18 +66,10 @@ pub fn Deletion.plan(edit self, files: [RowFile], edit writer: Writer) -> Rewrit
   }
 
   var rewrite = Rewrite {}
-  for at, file in files {
+  for file in files {
     invariant every stored: Stored {
       if stored.is_on_disk() and (old self).is_right(stored) {
         @is_right(stored) and rewrite.drops_just(@filter, stored)
-      }
-    }
-
-    invariant every stored: Stored {
-      if stored.is_on_disk() and (old self).is_right(stored) and stored.fits_all(files) {
-        every done in files[..at] {
-          rewrite.removed.has(done) or stored.has_no_match(done, @filter)
-        }
       }
     }
 

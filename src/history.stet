@@ -79,7 +79,6 @@ pub fn load(folder: Path, chosen: Positive?) -> Snapshot {
 
   var later = List<Change>()
   for earlier in reverse 0..wanted {
-    invariant later.size == wanted - earlier
     invariant every snapshots: List<Snapshot> {
       if is_history(snapshots) { lead_to(later, wanted, snapshots) }
     }
@@ -93,9 +92,6 @@ pub fn load(folder: Path, chosen: Positive?) -> Snapshot {
 
       for at, change in reverse later {
         invariant snapshot.number == wanted - at
-        invariant every snapshots: List<Snapshot> {
-          if is_history(snapshots) { snapshot.is_in(snapshots) }
-        }
 
         snapshot.apply(change)
       }

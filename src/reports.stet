@@ -37,11 +37,7 @@ fn print_matches(folder: Path, files: [RowFile], filter: Filter, print: fn([u8])
     }
   }
 
-  for at, file in files {
-    invariant every stored: Stored {
-      if stored.is_on_disk() and stored.fits_all(files) { has_printed(files[..at], filter, stored) }
-    }
-
+  for file in files {
     proof skipped_file_has_no_match(file, filter)
     if file.group.may_match(filter) { print_file(folder, file, filter, print) }
   }

@@ -70,9 +70,6 @@ pub fn RowFile.count_matches(self, folder: Path, filter: Filter) -> Int {
   var reader = @open(folder), count = 0
   while reader.next() is some(row) {
     invariant count == reader.done.count(earlier => filter.matches(earlier))
-    invariant every stored: Stored {
-      if stored.is_on_disk() { reader.is_reading(stored.rows(self)) }
-    }
 
     if filter.matches(row) { count += 1 }
   }

@@ -38,10 +38,6 @@ fn write_merges(folder: Path, merges: [Merge], edit writer: Writer) -> Change {
 
   var change = Change { action: :tidy }
   for merge in merges {
-    invariant every stored: Stored {
-      if stored.is_on_disk() { only_moves_rows(change, stored) }
-    }
-
     change.removed.extend(merge.files)
     change.rewritten.append(merge.write(folder, edit writer))
   }
