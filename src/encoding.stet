@@ -13,6 +13,7 @@ pub type Buffer {
   pub readonly fingerprint: u64 = 0,
   pub readonly rows: ProofOnly<List<Row>> = proof_only([]),
 }
+  // A proof's lists have no size limit, but only a row that code could hold can be encoded.
   claim (every row in @rows { row.size <= Size.max_items() })
     and @contents == encoded(@rows)
     and @row_count == @rows.size

@@ -49,6 +49,7 @@ fn write_input(edit transaction: Transaction, source: Path?, allowed: Filter) ->
 
 // Commits `addition` together with the deletion of the target's rows.
 fn replace_rows(edit transaction: Transaction, target: Target, addition: Change) -> Outcome {
+  // It commits just what the deletion planned.
   claim before history.try_claim(_, manifest) {
     any Deletion.plan(deletion, _, _) returned planned {
       deletion.filter == target.filter

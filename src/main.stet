@@ -144,16 +144,23 @@ fn create_table(folder: Path, columns: Str, create: Create) {
 fn run_job<E>(folder: Path, write: Write, work: fn(edit Transaction) -> Outcome fails E | Problem) {
   base = history.load(folder, write.base)
   outcome = commit.run(folder, base, write.label, (edit job) => {
-    for at, text in write.reads {
-      invariant every earlier in write.reads[..at] { job.depends_on(earlier) }
-
-      job.depend_on(parse_filter("--read", text, job.snapshot.schema))
-    }
-
+    depend_on_reads(edit job, write.reads)
     work(edit job)
   })
 
   reports.print_outcome(outcome)
+}
+
+fn depend_on_reads(edit job: Transaction, reads: [Text]) {
+  claim if succeeds {
+    every text in reads { job.depends_on(text) }
+  }
+
+  for at, text in reads {
+    invariant every earlier in reads[..at] { job.depends_on(earlier) }
+
+    job.depend_on(parse_filter("--read", text, job.snapshot.schema))
+  }
 }
 
 fn open_query(folder: Path, query: Read) -> (Snapshot, Filter) {
@@ -163,6 +170,8 @@ fn open_query(folder: Path, query: Read) -> (Snapshot, Filter) {
 }
 
 fn parse_filter(option: Str, text: Str, schema: Schema) -> Filter {
+  claim if succeeds { filter_syntax.try_parse(text, schema) == result }
+
   filter_syntax.parse(text, schema) catch e { fail malformed(option, e) }
 }
 

@@ -13,6 +13,7 @@ import ./value { Row }
 // Merges the small files of each group. With `regroups`, it also moves the rows in files of other
 // rules into the current rule's groups. The filter only chooses files, which are moved whole.
 pub fn tidy(edit transaction: Transaction, filter: Filter, regroups: Bool) -> Outcome {
+  // It commits just what `write_merges` returned.
   claim before history.try_claim(_, manifest) {
     any write_merges(_, _, _) returned change { change == manifest.change }
   }
