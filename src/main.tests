@@ -286,6 +286,32 @@ test "a tidy that loses to a delete of its rows is refused, even if they moved f
   })
 }
 
+test "a job that needs a damaged file commits nothing, and removes only its own files"
+    with scenarios {
+  job = each("tidy", "delete 'id in (2, 4)'", "append january.csv --base 2 --read id=9")
+  with_untidy_table(() => {
+    write_file("t/rows/{listed_files(3)[3].name}", "damaged")
+    stored = stored_row_files()
+    expect refusal(job) == "1 row file {listed_files(3)[3].name} doesn't match its checksum"
+    expect tool("latest") == "3\n" and stored_row_files() == stored
+  })
+}
+
+test "a winner that can't be understood never passes the conflict check" with scenarios {
+  with_table(() => {
+    _ = tool("delete id=1")
+    job = "append january.csv --base 2 --read id=3"
+    var winner = stored_manifest(3)
+    write_file("t/manifests/0000000003", winner.encode().first_bytes(100))
+    expect refusal(job).starts_with("1 manifest 3 is damaged")
+
+    winner.change.deleted = "id like 1"
+    write_file("t/manifests/0000000003", winner.encode())
+    expect refusal(job) == "1 manifest 3 has a filter that can't be read"
+    expect tool("latest") == "3\n"
+  })
+}
+
 test "jobs that start from old manifests agree with the model" (seed: u32) with scenarios {
   scenarios.run(main, autostart: false, () => {
     var rng = random.new(seed), versions: List<Version> = [Version {}]
