@@ -64,23 +64,40 @@ That commits. Had the other job deleted one of Ann's rows, it would have exited 
 
 ## What's proved and what's tested
 
-Proved:
-- A file isn't skipped if its group could hold a row that matches the filter, for every filter and
-  every rule. Parsing filters, and putting each row in a file of its own group, are only tested.
-- A job doesn't claim a number until every commit since its base has passed the conflict check.
-  That the check finds the conflicts is only tested.
-- A job stops trying once it has won a number, and doesn't report a commit otherwise. That only one
-  job can win each number is only tested.
-- Applying a commit adds and removes just the files that it names.
-- Changing the rule writes no row file, and no command rewrites or replaces any existing file.
-  That a job removes only its own uncommitted files is only tested.
+The proofs are about one command at a time. They suppose that a file gives back the bytes that were
+written to it, and that the files and manifests which are already there keep the same rules
+(`is_on_disk` and `fits` in src/stored.stet, and `is_history` in src/history.stet). Each step below
+is proved by itself. That the steps add up over a whole history of jobs is only tested.
+
+| Proved | Where it stops, and the rest is only tested |
+|-|-|
+| A row matches a filter just when SQL's logic says so, with nulls and `not`. | Parsing filters and rules. |
+| Each row that's given to be written goes once into a file of its own group, and reads back the same. | Reading CSV, and passing each of its rows on. |
+| A scan prints each matching row as often as its files hold it, and no other, whichever files it skips. | Passing on `--at` and `--where`, writing CSV, and that it skips any file at all. |
+| Loading a manifest gives the table as of that number, whichever checkpoint it starts from. | The manifests' JSON, and finding the latest. |
+| A tidy's new files have each row as often as those that they replace, and it commits nothing else. | Which files it chooses. |
+| A delete or an overwrite replaces every file that it's given which has a matching row, and the copies have just the other rows, each as often. | That it's given the table's files, and still has every match after a winner has moved other rows. |
+| A job doesn't claim a number, or say that there's nothing to change, until every commit since its `--base` has passed the conflict check, for each `--read` and for the filter that it replaces. | Parsing the command line. Nothing can check that a job declared all that it read. |
+| That check refuses a winner if it added or deleted a row that matches those filters, or deleted from a file that a tidy is moving, and for no other conflict. | Telling it which files a tidy is moving, and that a job with no conflict goes on to commit. |
+| The files that a job's manifest removes are still in the table after the last winner. | That only one job can win each number. |
+| A commit changes just the files and the rule that it names, and its checkpoint is that result. If its new files have new names, no file is listed twice, and the table gains and loses just those files' rows. | That the names are new, which rests on random job ids and on creating files exclusively. |
+| A job stops trying once it has won a number, and doesn't report a commit otherwise. | That a commit, or a manifest that a reader has seen, survives a power cut. |
+| A job removes only its own draft and row files, and removes no row file once its manifest may have been committed. | That it cleans up at all. |
+| Changing the rule writes no row file, and no command rewrites or replaces any existing file. | |
 
 Checked at run time:
-- Before a tidy commits, its new files must have the same number of rows as the old ones, and the
-  same sum of the rows' hashes.
+- Before any commit, its new files must be just those that the job wrote and hasn't removed. No file
+  may be added twice or removed twice.
+- Before a tidy commits, its new files must also have the same number of rows as the old ones, and
+  the same sum of the rows' hashes.
 - Each manifest and row file must match its checksum before it's used.
 
 Tested:
-- Random histories of jobs, many from old manifests, give the rows and conflicts of a plain model.
+- Random histories of jobs, many from old manifests and some past two checkpoints, give the rows and
+  conflicts of a plain model. From the listed files, the model also says just when a tidy is
+  refused, and which files it replaces.
 - Jobs race in simulation and as real processes on a local disk. No network disk has been tried.
-- A job commits all or nothing through a simulated kill, power cut or disk failure at each step.
+- A job commits all or nothing through a simulated kill, power cut or disk failure at each step,
+  both alone and as it retries after losing a number. Retries are also tried on a simulated disk
+  that has hard links but no exclusive rename.
+- A job that meets a damaged row file or a damaged winner commits nothing.
