@@ -82,7 +82,7 @@ is proved by itself. That the steps add up over a whole history of jobs is only 
 | The files that a job's manifest removes are still in the table after the last winner. | That only one job can win each number. |
 | A commit changes just the files and the rule that it names, and its checkpoint is that result. If its new files have new names, no file is listed twice, and the table gains and loses just those files' rows. | That the names are new, which rests on random job ids and on creating files exclusively. |
 | A job stops trying once it has won a number, and doesn't report a commit otherwise. | That a commit, or a manifest that a reader has seen, survives a power cut. |
-| A job removes only its own draft and row files, and removes no row file once its manifest may have been committed. | That it cleans up at all. |
+| A job removes only its draft and row files that are named with its writer's id, and removes no row file once its manifest may have been committed. | That no other job has that id, and that it cleans up at all. |
 | Changing the rule writes no row file, and no command rewrites or replaces any existing file. | |
 
 Checked at run time:

@@ -38,6 +38,9 @@ claim before row_files.Writer.discard_except(_, _) {
     and history.publish never failed
 }
 
+// The only other file that it removes is its draft manifest.
+claim never uses history.discard_draft except [history.try_claim]
+
 // The claims on a commit and on a table's creation cover every way to add a manifest.
 claim never uses io.rename_new except [history.try_claim]
 claim never uses history.try_claim except [Transaction.commit, history.create]
