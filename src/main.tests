@@ -620,3 +620,18 @@ test "no update is lost when several jobs race" with scenarios {
     expect scanned_lines("") == ["1,3,", "2,bo,", "3,cy,"]
   })
 }
+
+test "a disk that can't keep two jobs from winning one number takes no commit" with scenarios {
+  with_table(() => {
+    main_host().edit_disk(disk => {
+      disk.supports_new_renames = false
+      disk.supports_links = false
+    })
+
+    stored = stored_row_files()
+    expect refusal("append january.csv")
+      .ends_with("this disk has no hard links, which commits need")
+    expect refusal("delete id=1").starts_with("1 ")
+    expect table_state() == "2: 1 2 3 in 2" and stored_row_files() == stored and not has_draft()
+  })
+}
