@@ -1,5 +1,6 @@
 // filetable TABLE COMMAND
 import cli
+import file_details
 import io
 import scan
 import system
@@ -17,13 +18,14 @@ import ./rule { Positive, Rule }
 import ./schema { Schema }
 import ./tidy
 
-// Nothing that's on the disk is ever opened for writing again, or replaced by a rename.
+// Nothing that's on the disk is ever opened for writing again. Nor is anything renamed, since on
+// some disks even `io.rename_new` can replace a file.
 claim never uses files except [
   files.read,
   io.make_folders,
   io.create_new,
   io.File.add,
-  io.rename_new,
+  file_details.make_hard_link,
   io.File.sync,
   io.sync,
   io.sync_all,
