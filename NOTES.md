@@ -8,6 +8,9 @@
   those of a job that's still running. No reader sees them.
 - **How does the engine know what a job read?** The job says so, with `--base` and `--read`. The
   rows that an overwrite, a delete or a tidy replaces always count.
+- **Does a table have to be writable on a disk with no hard links?** Commits are refused there. A few
+  such disks could claim a number safely by a rename, but the program can't tell them from those
+  where two jobs would both win.
 
 ## Rules that must always hold
 1. Skipping files never hides a row that matches my filter, whichever rule grouped them.

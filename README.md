@@ -38,8 +38,9 @@ filetable orders log
 
 ## When jobs race
 
-A job writes its files in `rows/`, and then claims the next number in `manifests/` by a rename that
-can't replace anything. The disk has to have such a rename or hard links, as local disks and NFS do.
+A job writes its files in `rows/`, and then claims the next number in `manifests/` by a hard link,
+which can't replace anything. NFS and most local disks have those. On a disk that doesn't, such as
+FAT or some shared folders, a table can be read, but a commit is refused with exit code 1.
 If other commits got there first, the job tries again by itself, unless one of them added or
 deleted a row that it read or replaces. A job that computes its rows from the table says which
 manifest it worked from, and what it read there:

@@ -1,5 +1,6 @@
 // A table's numbered manifests, in its folder. Nothing here takes a lock, so a job that stalls or
 // dies never holds up another.
+import file_details
 import io
 import ./manifest { Change, Manifest, Snapshot }
 import ./problem { Problem }
@@ -114,7 +115,7 @@ spec fn lead_to(changes: [Change], number: Int, snapshots: [Snapshot]) -> Bool {
 }
 
 // Commits the manifest, unless another job has claimed its number. It's written in full under a
-// name of the job's own, and then gets its number from a rename that can't replace anything.
+// name of the job's own, and then gets its number from a hard link, which can't replace anything.
 // After any failure but :unsure, nothing has been committed.
 pub fn try_claim(folder: Path, manifest: Manifest) -> Bool {
   // It removes nothing but its own draft.
@@ -127,17 +128,34 @@ pub fn try_claim(folder: Path, manifest: Manifest) -> Bool {
     }
   }
 
+  // It reports a win only if it made the link, or has read its own job's manifest under that
+  // number.
+  claim if succeeds and result {
+    (any file_details.make_hard_link(from, at) returned _ {
+      from == draft_path(folder, manifest) and at == manifest_path(folder, manifest.number)
+    })
+      or any read_manifest(_, _) returned winner {
+        winner.number == manifest.number and winner.job.id == manifest.job.id
+      }
+  }
+
   draft = draft_path(folder, manifest)
   write_draft(draft, manifest) catch e {
     discard_draft(draft)
     fail e
   }
 
-  publish(folder, draft, manifest) catch e {
+  attempt = publish(folder, draft, manifest) catch e {
     fail Problem.unsure(
       "job {manifest.job.id} may or may not have committed manifest {manifest.number}: {e}"
     )
   }
+
+  if attempt is :no_links {
+    fail Problem.unsupported("this disk has no hard links, which commits need")
+  }
+
+  attempt is :won
 }
 
 fn write_draft(draft: Path, manifest: Manifest) {
@@ -146,17 +164,21 @@ fn write_draft(draft: Path, manifest: Manifest) {
   file.sync()
 }
 
-fn publish(folder: Path, draft: Path, manifest: Manifest) -> Bool {
-  io.rename_new(draft, manifest_path(folder, manifest.number)) catch e {
+type Attempt = won | lost | no_links
+
+fn publish(folder: Path, draft: Path, manifest: Manifest) -> Attempt {
+  file_details.make_hard_link(draft, manifest_path(folder, manifest.number)) catch e {
     discard_draft(draft)
+    if e.reason is :unsupported { return :no_links }
     if e.reason is not :exists { fail e }
 
     // A network disk that repeats a request can say that a name is taken when this job took it.
-    if read_manifest(folder, manifest.number).job.id != manifest.job.id { return false }
-    sync(folder)
+    if read_manifest(folder, manifest.number).job.id != manifest.job.id { return :lost }
   }
 
-  true
+  discard_draft(draft)
+  sync(folder)
+  :won
 }
 
 fn discard_draft(draft: Path) {

@@ -35,8 +35,8 @@ claim never uses files except [
 
 // A job removes row files only while it's certain that no manifest of its own has been committed.
 claim before row_files.Writer.discard_except(_, _) {
-  io.rename_new never returned _
-    and history.publish never returned true
+  file_details.make_hard_link never returned _
+    and history.publish never returned :won
     and history.publish never failed
 }
 
@@ -44,7 +44,7 @@ claim before row_files.Writer.discard_except(_, _) {
 claim never uses history.discard_draft except [history.try_claim]
 
 // The claims on a commit and on a table's creation cover every way to add a manifest.
-claim never uses io.rename_new except [history.try_claim]
+claim never uses file_details.make_hard_link except [history.try_claim]
 claim never uses history.try_claim except [Transaction.commit, history.create]
 
 fn main() -> u8 {
@@ -52,7 +52,7 @@ fn main() -> u8 {
   run(arguments) catch e {
     return match e {
       io.Error(failure) => report_error(1, "{failure}")
-      Problem.damaged(message) => report_error(1, message)
+      Problem.damaged(message) | Problem.unsupported(message) => report_error(1, message)
       Problem.invalid(message) => report_error(2, message)
       Problem.conflict(message) => report_error(3, message)
       Problem.unsure(message) => report_error(4, message)

@@ -521,7 +521,7 @@ test "whatever fails during a retry, the winner stands and the loser commits all
   set_time_limit(120s)
   race = each(Race.all)
   with_untidy_table(() => {
-    // Without an exclusive rename, as on NFS, a number is claimed by a hard link.
+    // NFS has hard links, but no exclusive rename.
     can_rename = each(true, false)
     main_host().edit_disk(disk => disk.supports_new_renames = can_rename)
     loser = start_losing(race.job, race.rival)

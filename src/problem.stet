@@ -1,6 +1,7 @@
 // The ways that a command can fail, apart from a failed file operation. Each holds its message.
 pub type Problem =
-  | invalid(Text)   // An argument or an input row is wrong.
-  | damaged(Text)   // One of the table's files isn't as it was written.
-  | conflict(Text)  // Another commit changed rows that the job read or replaces.
-  | unsure(Text)    // The disk failed just as the job committed, so it may have or may not.
+  | invalid(Text)      // An argument or an input row is wrong.
+  | damaged(Text)      // One of the table's files isn't as it was written.
+  | unsupported(Text)  // The disk can't keep two jobs from winning one number.
+  | conflict(Text)     // Another commit changed rows that the job read or replaces.
+  | unsure(Text)       // The disk failed just as the job committed, so it may have or may not.
