@@ -4,7 +4,8 @@ import sim
 import tasks
 import server/scenarios {
   CommandResult, HostProcess, power_loss, set_disk_fault, wait_for, check_all_or_nothing,
-  check_concurrent, main_host, read_file_bytes, run_command, start_command, write_file,
+  check_concurrent, main_host, read_file_bytes, remove_file, wait, run_command, start_command,
+  write_file,
 }
 import ./model {
   Condition, ListedFile, Tidying, Version, random_condition, random_rows, sorted_lines,
@@ -633,5 +634,31 @@ test "a disk that can't keep two jobs from winning one number takes no commit" w
       .ends_with("this disk has no hard links, which commits need")
     expect refusal("delete id=1").starts_with("1 ")
     expect table_state() == "2: 1 2 3 in 2" and stored_row_files() == stored and not has_draft()
+  })
+}
+
+// Starts a job, which loads its base, takes these rows and waits for the end of its input.
+fn start_waiting(job: Str, rows: Str) -> HostProcess {
+  process = start_command("t {job}")
+  process.type_text("{header}{rows}")
+  wait(1s)
+  process
+}
+
+// Returns the job's exit code.
+fn finish(process: HostProcess) -> Int? {
+  process.close_input()
+  process.wait_for_exit(1h)
+}
+
+fn remove_manifest(number: Int) { remove_file("t/manifests/{number.zero_pad(10)}") }
+
+test "a job doesn't commit to a table that was created again while it ran" with scenarios {
+  with_table(() => {
+    job = start_waiting("append", "8,cy,\n")
+    for number in 1..=2 { remove_manifest(number) }
+    _ = tool("create note:text")
+    expect finish(job) == 3
+    expect tool("scan") == "note\n"
   })
 }
