@@ -662,3 +662,42 @@ test "a job doesn't commit to a table that was created again while it ran" with 
     expect tool("scan") == "note\n"
   })
 }
+
+// Takes the untidy table back to its first `kept` manifests, and gives it a new history from there.
+fn rewrite_history(kept: Int, new_latest: Int) {
+  latest = tool("latest").trim().to_int() else panic("that's a number")
+  for number in (kept + 1)..=latest { remove_manifest(number) }
+  for number in (kept + 1)..(new_latest + 1) {
+    _ = tool(if number == 1 { "create note:text" } else { "set-rule ''" })
+  }
+}
+
+test "a job changes nothing once a manifest that it has seen is gone or replaced" with scenarios {
+  kept = each(0..3)
+  new_latest = each(max(kept, 1)..7)
+  with_untidy_table(() => {
+    job = match each(0..5) {
+      0 => start_waiting("append", "8,cy,\n")
+      1 => start_waiting("append", "")
+      2 => start_waiting("overwrite id=1", "1,cy,\n")
+      3 => start_losing("delete id=1", rival: "set-rule id")
+      else => start_losing("tidy", rival: "set-rule id")
+    }
+
+    rewrite_history(kept, new_latest)
+    (log, rows) = (tool("log"), tool("scan"))
+    expect finish(job) == 3
+    expect tool("log") == log and tool("scan") == rows and not has_draft()
+  })
+}
+
+test "create refuses a folder that has any of a table's manifests" with scenarios {
+  with_untidy_table(() => {
+    kept = each(1..4)
+    for number in 1..=3 {
+      if number != kept { remove_manifest(number) }
+    }
+
+    expect refusal("create note:text") == "2 that folder already has a table"
+  })
+}
