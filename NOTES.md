@@ -30,6 +30,8 @@
 - Blank input lines are skipped, except in a table of one column, where each is a null.
 - A job with no rows to add, delete or move commits nothing, but is still checked for conflicts.
 - With no `--base`, a job is based on the latest manifest when it starts.
+- If a table is created again, or restored to before a manifest that a running job has seen, that
+  job has a conflict.
 - A row that a winner overwrote with an identical one counts as changed.
 - Losing to a tidy or to a change of rule is never a conflict. A job's new rows keep the rule of its
   base, and of two changes of rule, the later commit stands.

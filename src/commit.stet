@@ -1,9 +1,9 @@
 // How a job commits: it writes its row files, and then races for the next manifest number.
-import uuid
+import uuid { Uuid }
 import ./conflicts { Footprint }
 import ./filter { Filter }
 import ./filter_syntax
-import ./history { is_history }
+import ./history { Loaded, is_history }
 import ./manifest { Change, Job, Manifest, Snapshot }
 import ./problem { Problem }
 import ./row_files { Writer }
@@ -17,6 +17,7 @@ pub type Transaction {
   pub readonly snapshot: Snapshot,
   pub writer: Writer,
   job: Job,
+  previous_job: Uuid,  // The job that committed the snapshot's manifest.
   footprint: Footprint,
 }
 
@@ -29,13 +30,22 @@ pub fn new_job(label: Str) -> Job { Job { id: uuid.v4(Random.bytes(16)), label }
 // a manifest may refer to them.
 pub fn run<E>(
   folder: Path,
-  take base: Snapshot,
+  take base: Loaded,
   label: Str,
   work: fn(edit Transaction) -> Outcome fails E | Problem,
 ) -> Outcome {
   job = new_job(label)
-  writer = Writer.new(folder, job.id, base.full_size)
-  var transaction = Transaction { folder, snapshot: base, writer, job, footprint: Footprint.new() }
+  Loaded { snapshot, job_id: previous_job } = take base
+  writer = Writer.new(folder, job.id, snapshot.full_size)
+  var transaction = Transaction {
+    folder,
+    snapshot,
+    writer,
+    job,
+    previous_job,
+    footprint: Footprint.new(),
+  }
+
   work(edit transaction) catch e {
     if e is not Problem.unsure(_) { transaction.writer.discard_except([]) }
     fail e
@@ -118,7 +128,7 @@ pub fn Transaction.commit<E>(
     }
 
     manifest = Manifest.after(@snapshot, copy change, @job, Clock.now())
-    if history.try_claim(@folder, manifest) { return :committed(manifest.number) }
+    if history.try_claim(@folder, manifest, @previous_job) { return :committed(manifest.number) }
     newest_seen = manifest.number  // A shared folder's listing may not show the winner yet.
   }
 }
@@ -132,6 +142,7 @@ spec fn Transaction.is_checked_to(self, latest: Int) -> Bool {
 }
 
 fn Transaction.catch_up(edit self, latest: Int) {
+  (start, start_job) = (@snapshot.number, @previous_job)
   while @snapshot.number < latest {
     invariant every snapshots: List<Snapshot> {
       if is_history(snapshots) and (old @snapshot).is_in(snapshots) { @snapshot.is_in(snapshots) }
@@ -140,5 +151,9 @@ fn Transaction.catch_up(edit self, latest: Int) {
     winner = history.read_manifest(@folder, @snapshot.number + 1)
     @footprint.check(@folder, @snapshot.schema, winner)
     @snapshot.apply(winner.change)
+    @previous_job = winner.job.id
   }
+
+  // This comes last, to show that those winners belong to the same table.
+  history.confirm(@folder, start, start_job)
 }

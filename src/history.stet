@@ -2,6 +2,7 @@
 // dies never holds up another.
 import file_details
 import io
+import uuid { Uuid }
 import ./manifest { Change, Manifest, Snapshot }
 import ./problem { Problem }
 import ./rule { Positive }
@@ -16,7 +17,11 @@ pub fn create(folder: Path, first: Manifest) {
   io.make_folders(folder)
   io.make_folders("{folder}/rows")
   io.make_folders("{folder}/manifests")
-  if not try_claim(folder, first) { fail Problem.invalid("that folder already has a table") }
+
+  // A table may have lost its first manifest, so winning that number isn't enough.
+  if not listed_numbers(folder).is_empty() or not try_claim(folder, first, previous_job: none) {
+    fail Problem.invalid("that folder already has a table")
+  }
 }
 
 // The latest manifest's job may not have synced it yet, or may have died first. So that's done
@@ -35,9 +40,13 @@ pub fn latest_number(folder: Path) -> Positive {
 
 // Unlike `latest_number`, this may return a number that a power cut would free again.
 pub fn latest_listed(folder: Path) -> Positive {
-  names = io.list_names("{folder}/manifests") catch io.Error { reason: :missing, .. } { [] }
-  if names.filter_map(name => name.to_int()).max() is some(latest) and latest >= 1 { return latest }
+  if listed_numbers(folder).max() is some(latest) and latest >= 1 { return latest }
   fail Problem.invalid("there's no table in that folder")
+}
+
+fn listed_numbers(folder: Path) -> List<Int> {
+  names = io.list_names("{folder}/manifests") catch io.Error { reason: :missing, .. } { [] }
+  names.filter_map(name => name.to_int())
 }
 
 pub fn read_manifest(folder: Path, number: Int) -> Manifest {
@@ -46,6 +55,23 @@ pub fn read_manifest(folder: Path, number: Int) -> Manifest {
   contents = io.read(manifest_path(folder, number))
   if Manifest.decode(contents) is some(manifest) and manifest.number == number { return manifest }
   fail Problem.damaged("manifest {number} is damaged, or from a newer version of this program")
+}
+
+// Fails unless this number is still that job's. It won't be if someone has removed the table and
+// created it again, or restored a backup from before that commit.
+pub fn confirm(folder: Path, number: Int, job_id: Uuid) {
+  claim if succeeds {
+    any read_manifest(_, _) returned found { found.number == number and found.job.id == job_id }
+  }
+
+  is_same = (read_manifest(folder, number).job.id
+      == job_id) catch io.Error { reason: :missing, .. } {
+    false
+  }
+
+  if not is_same {
+    fail Problem.conflict("conflict: the table was replaced while this job ran")
+  }
 }
 
 // A proof can't see the disk. So claims suppose that the table has these snapshots, in order from
@@ -61,15 +87,18 @@ spec fn agrees(manifest: Manifest, snapshots: [Snapshot]) -> Bool {
     and (manifest.number == 1 or snapshot.follows(snapshots[manifest.number - 2], manifest.change))
 }
 
+// A snapshot, and the job that committed its manifest.
+pub data Loaded { snapshot: Snapshot, job_id: Uuid }
+
 // Returns the table as of the chosen manifest, or else the latest.
-pub fn load(folder: Path, chosen: Positive?) -> Snapshot {
+pub fn load(folder: Path, chosen: Positive?) -> Loaded {
   claim if succeeds {
-    any latest_number(_) returned latest { result.number == (chosen else latest) }
+    any latest_number(_) returned latest { result.snapshot.number == (chosen else latest) }
   }
 
   // It's the same snapshot whichever checkpoint it was built from.
   claim every snapshots: List<Snapshot> {
-    if succeeds and is_history(snapshots) { result.is_in(snapshots) }
+    if succeeds and is_history(snapshots) { result.snapshot.is_in(snapshots) }
   }
 
   latest = latest_number(folder)
@@ -78,13 +107,14 @@ pub fn load(folder: Path, chosen: Positive?) -> Snapshot {
     fail Problem.invalid("there's no manifest {wanted}: the latest is {latest}")
   }
 
-  var later = List<Change>()
+  var later = List<Change>(), job_id = uuid.nil
   for earlier in reverse 0..wanted {
     invariant every snapshots: List<Snapshot> {
       if is_history(snapshots) { lead_to(later, wanted, snapshots) }
     }
 
     manifest = read_manifest(folder, earlier + 1)
+    if manifest.number == wanted { job_id = manifest.job.id }
     if take manifest.checkpoint is some(checkpoint) {
       var snapshot = checkpoint
       if snapshot.number != manifest.number {
@@ -97,7 +127,7 @@ pub fn load(folder: Path, chosen: Positive?) -> Snapshot {
         snapshot.apply(change)
       }
 
-      return snapshot
+      return Loaded { snapshot, job_id }
     }
 
     later.push(manifest.change)
@@ -116,8 +146,14 @@ spec fn lead_to(changes: [Change], number: Int, snapshots: [Snapshot]) -> Bool {
 
 // Commits the manifest, unless another job has claimed its number. It's written in full under a
 // name of the job's own, and then gets its number from a hard link, which can't replace anything.
+// `previous_job` is the one that committed the manifest which this follows, unless it's the first.
 // After any failure but :unsure, nothing has been committed.
-pub fn try_claim(folder: Path, manifest: Manifest) -> Bool {
+pub fn try_claim(folder: Path, manifest: Manifest, previous_job: Uuid?) -> Bool {
+  // It only adds to the history that the manifest was made for.
+  claim before file_details.make_hard_link(_, _) {
+    if previous_job is some(id) { confirm(folder, manifest.number - 1, id) returned _ }
+  }
+
   // It removes nothing but its own draft.
   claim before io.remove(path, _) { path == draft_path(folder, manifest) }
 
@@ -140,7 +176,11 @@ pub fn try_claim(folder: Path, manifest: Manifest) -> Bool {
   }
 
   draft = draft_path(folder, manifest)
-  write_draft(draft, manifest) catch e {
+  {
+    // In this order, a folder that's replaced after the check has no draft to link.
+    write_draft(draft, manifest)
+    if previous_job is some(id) { confirm(folder, manifest.number - 1, id) }
+  } catch e {
     discard_draft(draft)
     fail e
   }

@@ -33,38 +33,38 @@ fn appending(previous: Snapshot, job_id: u64) -> Manifest {
 
 test "only the first job to claim a number gets it" {
   empty = create_table()
-  expect try_claim("t", appending(empty, 1))
-  expect not try_claim("t", appending(empty, 2))
-  expect load("t", none).files.map(file => file.name) == ["file-1"]
+  expect try_claim("t", appending(empty, 1), job(0).id)
+  expect not try_claim("t", appending(empty, 2), job(0).id)
+  expect load("t", none).snapshot.files.map(file => file.name) == ["file-1"]
   expect io.list_names("t/manifests") == ["0000000001", "0000000002"]
 }
 
 test "a job that finds its own manifest under the number has won" {
   manifest = appending(create_table(), 1)
-  expect try_claim("t", manifest)
-  expect try_claim("t", manifest)
+  expect try_claim("t", manifest, job(0).id)
+  expect try_claim("t", manifest, job(0).id)
 }
 
 test "every manifest loads as it was committed, before and after a checkpoint" {
   var snapshot = create_table(), expected = List<Snapshot>()
-  for id in 2..=103 {
+  for id in 1..=102 {
     manifest = appending(snapshot, u64(id))
-    expect try_claim("t", manifest)
+    expect try_claim("t", manifest, job(u64(id - 1)).id)
     snapshot.apply(manifest.change)
-    if id is 2 | 100..=103 { expected.push(snapshot) }
+    if snapshot.number is 2 | 100..=103 { expected.push(snapshot) }
   }
 
-  for earlier in expected { expect load("t", earlier.number) == earlier }
+  for earlier in expected { expect load("t", earlier.number).snapshot == earlier }
   expect load("t", 104) fails Problem.invalid(_)
 
   // A reader goes no further back than the checkpoint, and never passes over a gap.
   io.remove("t/manifests/0000000050")
-  expect load("t", none) == snapshot
+  expect load("t", none) == Loaded { snapshot, job_id: job(102).id }
   expect load("t", 100) fails io.Error { reason: :missing, .. }
 }
 
 test "a manifest with any bit changed is refused" (position: u16, bit: u8) {
-  expect try_claim("t", appending(create_table(), 1))
+  expect try_claim("t", appending(create_table(), 1), job(0).id)
   var contents = io.read("t/manifests/0000000002")
   at = Int(position) % contents.size
   contents[at] ^= u8(1) << (bit % 8)
@@ -74,6 +74,6 @@ test "a manifest with any bit changed is refused" (position: u16, bit: u8) {
 
 test "a checkpoint under the wrong number is refused" {
   empty = create_table()
-  expect try_claim("t", Manifest { ..appending(empty, 1), checkpoint: empty })
+  expect try_claim("t", Manifest { ..appending(empty, 1), checkpoint: empty }, job(0).id)
   expect load("t", 2) fails Problem.damaged(_)
 }

@@ -132,7 +132,7 @@ fn run(arguments: Options) {
       (snapshot, filter) = open_query(folder, query)
       reports.print_files(snapshot, filter)
     }
-    :show => reports.print_summary(history.load(folder, none))
+    :show => reports.print_summary(history.load(folder, none).snapshot)
     :log => reports.print_log(folder)
     :latest => Console.print("{history.latest_number(folder)}")
   }
@@ -169,7 +169,7 @@ fn depend_on_reads(edit job: Transaction, reads: [Text]) {
 }
 
 fn open_query(folder: Path, query: Read) -> (Snapshot, Filter) {
-  snapshot = history.load(folder, query.at)
+  snapshot = history.load(folder, query.at).snapshot
   filter = parse_filter("--where", query.filter, snapshot.schema)
   (snapshot, filter)
 }
