@@ -701,3 +701,13 @@ test "create refuses a folder that has any of a table's manifests" with scenario
     expect refusal("create note:text") == "2 that folder already has a table"
   })
 }
+
+test "a job doesn't commit a row file that was removed while it ran" with scenarios {
+  scenarios.run(main, autostart: false, () => {
+    _ = tool("create id:int,who:text,day:date --file-size 1")
+    job = start_waiting("append", "8,cy,\n")
+    remove_file(stored_row_files()[0])
+    expect finish(job) == 1
+    expect table_state() == "1:  in 0"
+  })
+}
