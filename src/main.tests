@@ -711,3 +711,22 @@ test "a job doesn't commit a row file that was removed while it ran" with scenar
     expect table_state() == "1:  in 0"
   })
 }
+
+test "no job commits if any of its new files is gone or cut short before it's synced"
+    with scenarios {
+  command = each("append", "overwrite 'id in (2, 8, 9)'", "delete 'id in (2, 5)'", "tidy")
+  with_untidy_table(() => {
+    _ = tool("append", "5,cy,\n6,cy,\n")
+    (state, stored) = (table_state(), stored_row_files())
+    set_disk_fault(:slow(10s))
+    job = start_command("t {command}", piped_input: "{header}8,cy,\n9,cy,2027-03-09\n".bytes)
+    wait_for(5m, () => stored_row_files().size >= stored.size + 2)
+    wait(1s)
+
+    path = stored_row_files().filter(file => not stored.has(file))[each(0, 1)]
+    if each(true, false) { remove_file(path) } else { write_file(path, "") }
+    set_disk_fault(:ok)
+    expect job.wait_for_exit(1h) == 1
+    expect table_state() == state and stored_row_files() == stored
+  })
+}
