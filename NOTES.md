@@ -5,7 +5,8 @@
   that job twice would add those rows twice.
 - **Should old files ever be deleted?** The spec lets readers choose any manifest, so nothing that
   was committed is deleted. Nor are the files of a job that was killed, since they look just like
-  those of a job that's still running. No reader sees them.
+  those of a job that's still running. No reader sees them. Only clear them away when no job is
+  running: a job checks that its files are there when it syncs them, but not after that.
 - **How does the engine know what a job read?** The job says so, with `--base` and `--read`. The
   rows that an overwrite, a delete or a tidy replaces always count.
 - **Does a table have to be writable on a disk with no hard links?** Commits are refused there. A few

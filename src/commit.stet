@@ -110,7 +110,7 @@ pub fn Transaction.commit<E>(
     }
 
     @footprint.set_plan(change)
-    @writer.sync()
+    @writer.sync(change.new_files())
     @catch_up(max(newest_seen, history.latest_listed(@folder)))
     if not @snapshot.can_apply(change) {
       change = plan(@snapshot, edit @writer)

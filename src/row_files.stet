@@ -137,11 +137,18 @@ pub fn Writer.has_just(self, files: [RowFile]) -> Bool {
   are_distinct(files) and names_of(files) == @names
 }
 
-// Makes all the files so far survive a power cut.
-pub fn Writer.sync(edit self) {
+// Makes all the files so far survive a power cut. A sync passes over a missing file, so this also
+// fails if one of those that are `kept` has gone or changed its size.
+pub fn Writer.sync(edit self, kept: [RowFile]) {
   if @synced_count == @file_count { return }
   io.sync_all(List.filled_by(@file_count - @synced_count, at => @path(@synced_count + at)))
   io.sync("{@folder}/rows")
+  for file in kept {
+    if io.stat(path_of(@folder, file.name))?.size != file.size {
+      fail Problem.damaged("row file {file.name} was removed or changed while this job ran")
+    }
+  }
+
   @synced_count = @file_count
 }
 
