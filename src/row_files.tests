@@ -62,3 +62,12 @@ test "a change may not list a file that was discarded, list one twice or leave o
   expect not writer.has_just([files[1], files[2], files[2]])
   expect not writer.has_just([files[1]])
 }
+
+test "a write that the disk only refuses as the file is closed is a failure" {
+  var writer = Writer.new("t", uuid.nil, 1000)
+  group = write_rows(edit writer, "", [[:int(1)]])[0].group
+  var buffer = Buffer.new()
+  _ = buffer.add([:int(2)])
+  Disk.close.answer_next(:failed(:full))
+  expect writer.save(group, buffer) fails io.Error { reason: :full, .. }
+}
