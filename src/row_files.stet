@@ -119,6 +119,7 @@ pub fn Writer.save(edit self, take group: Group, buffer: Buffer) -> RowFile {
   @file_count += 1
   @names.add(name)
   file.add(buffer.contents)
+  file.close()  // A network disk may only report a failed write now.
   RowFile {
     name,
     group,
