@@ -77,3 +77,9 @@ test "a checkpoint under the wrong number is refused" {
   expect try_claim("t", Manifest { ..appending(empty, 1), checkpoint: empty }, job(0).id)
   expect load("t", 2) fails Problem.damaged(_)
 }
+
+test "a folder that's named for a year isn't a manifest" {
+  _ = create_table()
+  io.make_folders("t/manifests/2026")
+  expect latest_number("t") == 1
+}
