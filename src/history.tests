@@ -83,3 +83,16 @@ test "a folder that's named for a year isn't a manifest" {
   io.make_folders("t/manifests/2026")
   expect latest_number("t") == 1
 }
+
+test "no name but a manifest's own counts as one" (number: u16) {
+  name = each(
+    "{number}",
+    "0{number}",
+    "+{number.zero_pad(9)}",
+    number.zero_pad(11),
+    "{number.zero_pad(10)}.bak",
+  )
+  _ = create_table()
+  io.save("t/manifests/{name}", "")
+  expect listed_numbers("t") == [1]
+}
