@@ -7,7 +7,9 @@ import ./manifest { Change, Manifest, Snapshot }
 import ./problem { Problem }
 import ./rule { Positive }
 
-fn manifest_path(folder: Path, number: Int) -> Path { "{folder}/manifests/{number.zero_pad(10)}" }
+fn manifest_name(number: Int) -> Text { number.zero_pad(10) }
+
+fn manifest_path(folder: Path, number: Int) -> Path { "{folder}/manifests/{manifest_name(number)}" }
 
 fn draft_path(folder: Path, manifest: Manifest) -> Path {
   "{folder}/manifests/draft-{manifest.job.id}-{manifest.number}"
@@ -46,7 +48,10 @@ pub fn latest_listed(folder: Path) -> Positive {
 
 fn listed_numbers(folder: Path) -> List<Int> {
   names = io.list_names("{folder}/manifests") catch io.Error { reason: :missing, .. } { [] }
-  names.filter_map(name => name.to_int())
+  names.filter_map(name => {
+    number = try name.to_int()
+    if name == manifest_name(number) { number } else { none }
+  })
 }
 
 pub fn read_manifest(folder: Path, number: Int) -> Manifest {
