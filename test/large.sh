@@ -21,6 +21,10 @@ table create id:int,who:text,day:date --rule 'month(day)' --file-size 200000
 table append in.csv
 expect_rows 'day >= 2027-11-15' '$3 >= "2027-11-15"'
 
+# A long list takes about as long as one value.
+timeout 30 "$PROGRAM" t scan --where "id in ($(seq -s, 7 100 1000000))" > found
+[ "$(wc -l < found)" = "$(awk -F, 'NR == 1 || ($1 % 100 == 7 && $1 < 1000000)' in.csv | wc -l)" ]
+
 table delete "who = 'customer7'"
 table tidy
 table set-rule 'bucket(who, 32)'
