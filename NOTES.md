@@ -27,6 +27,7 @@
   fixed. Texts are compared by their bytes.
 - A column's name is ASCII letters, digits and underscores, and can't be a filter's keyword.
 - A filter's parentheses nest less than 1,000 deep.
+- A long `in` list is as quick as a short one, but each part of a long `or` is tried on every row.
 - Input has to name every column in its header, in any order. One bad row refuses the whole job.
 - Blank input lines are skipped, except in a table of one column, where each is a null.
 - A job with no rows to add, delete or move commits nothing, but is still checked for conflicts.

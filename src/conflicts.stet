@@ -5,7 +5,8 @@ import ./manifest { Change, Manifest }
 import ./problem { Problem }
 import ./row_files { RowFile, names_of }
 import ./schema { Schema }
-import ./stored { Stored, skipped_file_has_no_match }
+import ./skipping { Skipper }
+import ./stored { Stored }
 import ./value { Row }
 
 // The rows that a job read or replaces: those that match `filter`, and all those in `moved_files`.
@@ -102,9 +103,9 @@ fn has_match(folder: Path, files: [RowFile], filter: Filter) -> Bool {
     }
   }
 
+  var skipper = Skipper.new(filter)
   for file in files {
-    proof skipped_file_has_no_match(file, filter)
-    if file.group.may_match(filter) and file.count_matches(folder, filter) > 0 { return true }
+    if not skipper.skips(file.group) and file.count_matches(folder, filter) > 0 { return true }
   }
 
   false

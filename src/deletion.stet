@@ -2,7 +2,8 @@
 import ./batch { Batch }
 import ./filter { Filter }
 import ./row_files { RowFile, Writer }
-import ./stored { Stored, skipped_file_has_no_match }
+import ./skipping { Skipper }
+import ./stored { Stored }
 import ./value { Row }
 
 pub type Deletion {
@@ -65,7 +66,7 @@ pub fn Deletion.plan(edit self, files: [RowFile], edit writer: Writer) -> Rewrit
     }
   }
 
-  var rewrite = Rewrite {}
+  var rewrite = Rewrite {}, skipper = Skipper.new(@filter)
   for file in files {
     invariant every stored: Stored {
       if stored.is_on_disk() and (old self).is_right(stored) {
@@ -73,8 +74,7 @@ pub fn Deletion.plan(edit self, files: [RowFile], edit writer: Writer) -> Rewrit
       }
     }
 
-    proof skipped_file_has_no_match(file, @filter)
-    if not file.group.may_match(@filter) { continue }
+    if skipper.skips(file.group) { continue }
     if not @replacements.has(file.name) {
       @replacements[file.name] = without_matches(@folder, file, @filter, edit writer)
     }

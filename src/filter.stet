@@ -15,6 +15,8 @@ pub table Comparison | symbol: Str {
 pub type Filter =
   | constant(Bool)
   | compare(column: Size, Comparison, Value)
+  | is_in(column: Size, Set<Value>)
+  | is_not_in(column: Size, Set<Value>)
   | is_null(column: Size)
   | is_not_null(column: Size)
   | both(Filter, Filter)
@@ -48,6 +50,10 @@ pub fn Filter.matches(self, row: [Value]) -> Bool {
     :constant(answer) => answer
     :compare(column, comparison, value) =>
       column < row.size and comparison.holds(row[column], value)
+    :is_in(column, values) =>
+      column < row.size and row[column] is not :null and values.has(row[column])
+    :is_not_in(column, values) =>
+      column < row.size and row[column] is not :null and not values.has(row[column])
     :is_null(column) => column < row.size and row[column] is :null
     :is_not_null(column) => column < row.size and row[column] is not :null
     :both(left, right) => left.matches(row) and right.matches(row)
@@ -66,6 +72,8 @@ pub spec fn Filter.truth(self, row: [Value]) -> Int {
     } else {
       0
     }
+    :is_in(column, values) => truth_of_in(row.get(column) else :null, values)
+    :is_not_in(column, values) => -truth_of_in(row.get(column) else :null, values)
     :is_null(column) => if row.get(column) is some(cell) { known(cell is :null) } else { 0 }
     :is_not_null(column) => if row.get(column) is some(cell) { -known(cell is :null) } else { 0 }
     :both(left, right) => min(left.truth(row), right.truth(row))
@@ -90,6 +98,11 @@ spec fn Comparison.truth_by_order(self, is_less: Bool, is_equal: Bool) -> Int {
   known(self is :greater | :at_least | :not_equal)
 }
 
+// The parser never lists a null.
+spec fn truth_of_in(cell: Value, values: Set<Value>) -> Int {
+  if cell is :null { 0 } else { known(values.has(cell)) }
+}
+
 spec fn known(answer: Bool) -> Int {
   if answer { 1 } else { -1 }
 }
@@ -111,6 +124,8 @@ pub fn Filter.negated(self) -> Filter {
   match self {
     :constant(answer) => :constant(not answer)
     :compare(column, comparison, value) => :compare(column, opposite(comparison), value)
+    :is_in(column, values) => :is_not_in(column, values)
+    :is_not_in(column, values) => :is_in(column, values)
     :is_null(column) => :is_not_null(column)
     :is_not_null(column) => :is_null(column)
     :both(left, right) => :either(left.negated(), right.negated())
@@ -122,9 +137,13 @@ pub fn Filter.to_text(self, names: [Text]) -> Text {
   match self {
     :constant(answer) => "{answer}"
     :compare(column, comparison, value) => "{names[column]} {comparison.symbol} {value.literal()}"
+    :is_in(column, values) => "{names[column]} in ({list_text(values)})"
+    :is_not_in(column, values) => "{names[column]} not in ({list_text(values)})"
     :is_null(column) => "{names[column]} is null"
     :is_not_null(column) => "{names[column]} is not null"
     :both(left, right) => "{left.to_text(names)} and {right.to_text(names)}"
     :either(left, right) => "({left.to_text(names)} or {right.to_text(names)})"
   }
 }
+
+fn list_text(values: Set<Value>) -> Text { values.map(value => value.literal()).join(", ") }

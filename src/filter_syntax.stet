@@ -74,14 +74,14 @@ fn parse_column_test(edit input: scan.Scanner, schema: Schema) -> Filter {
 
 fn parse_list(edit input: scan.Scanner, column: Size, kind: Kind) -> Filter {
   input.expect_token("(")
-  var choices = List<Filter>()
+  var values = Set<Value>()
   loop {
-    choices.push(:compare(column, :equal, parse_literal(edit input, kind)))
+    values.add(parse_literal(edit input, kind))
     if not input.eat_token(",") { break }
   }
 
   input.expect_token(")")
-  joined(choices, needs_all: false)
+  :is_in(column, values)
 }
 
 // A text needs single quotes, and a number or a date may have them.
@@ -113,7 +113,7 @@ fn eat_keyword(edit input: scan.Scanner, keyword: Str) -> Bool {
   true
 }
 
-// Builds a balanced tree, so that a long list doesn't make a deep filter.
+// Builds a balanced tree, so that a long chain doesn't make a deep filter.
 fn joined(parts: [Filter], needs_all: Bool) -> Filter {
   require not parts.is_empty()
 

@@ -43,6 +43,7 @@ fn cell_text(row: ModelRow, column: Int) -> Text {
 
 pub type Condition =
   | compare(column: Int, symbol: Text, at: Int)
+  | listed(column: Int, List<Int>)
   | missing(column: Int)
   | negation(Condition)
   | all(Condition, Condition)
@@ -50,11 +51,12 @@ pub type Condition =
 
 pub fn random_condition(edit rng: Rng, depth: Int = 2) -> Condition {
   symbols = ["=", "!=", "<", "<=", ">", ">="]
-  match rng.below(if depth == 0 { 5 } else { 9 }) {
+  match rng.below(if depth == 0 { 6 } else { 10 }) {
     0..=3 => :compare(rng.below(3), symbols[rng.below(6)], rng.below(6))
     4 => :missing(rng.below(3))
-    5 => :negation(random_condition(edit rng, depth - 1))
-    6 => :one(random_condition(edit rng, depth - 1), random_condition(edit rng, depth - 1))
+    5 => :listed(rng.below(3), [rng.below(6), rng.below(6), rng.below(6)])
+    6 => :negation(random_condition(edit rng, depth - 1))
+    7 => :one(random_condition(edit rng, depth - 1), random_condition(edit rng, depth - 1))
     else => :all(random_condition(edit rng, depth - 1), random_condition(edit rng, depth - 1))
   }
 }
@@ -62,6 +64,10 @@ pub fn random_condition(edit rng: Rng, depth: Int = 2) -> Condition {
 pub fn Condition.sql(self) -> Text {
   match self {
     :compare(column, symbol, at) => "{names[column]} {symbol} '{values[column][at]}'"
+    :listed(column, choices) => {
+      literals = choices.map(at => "'{values[column][at]}'")
+      "{names[column]} in ({literals.join(", ")})"
+    }
     :missing(column) => "{names[column]} is null"
     :negation(inner) => "not {inner.sql()}"
     :all(left, right) => "({left.sql()} and {right.sql()})"
@@ -85,6 +91,10 @@ fn Condition.truth(self, row: ModelRow) -> Int {
       }
 
       if holds { 1 } else { -1 }
+    }
+    :listed(column, choices) => {
+      cell = row.cells[column] else return 0
+      if choices.has(cell) { 1 } else { -1 }
     }
     :missing(column) => if row.cells[column] is none { 1 } else { -1 }
     :negation(inner) => -inner.truth(row)

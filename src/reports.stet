@@ -8,8 +8,8 @@ import ./manifest { Snapshot }
 import ./row_files { RowFile, total_rows }
 import ./rule { Rule }
 import ./schema { Schema }
-import ./skipping { Group }
-import ./stored { Stored, skipped_file_has_no_match }
+import ./skipping { Group, Skipper }
+import ./stored { Stored }
 import ./value { Row }
 
 // A job that has committed exits with 0 even if it can't say so, or its caller might run it again.
@@ -37,9 +37,9 @@ fn print_matches(folder: Path, files: [RowFile], filter: Filter, print: fn([u8])
     }
   }
 
+  var skipper = Skipper.new(filter)
   for file in files {
-    proof skipped_file_has_no_match(file, filter)
-    if file.group.may_match(filter) { print_file(folder, file, filter, print) }
+    if not skipper.skips(file.group) { print_file(folder, file, filter, print) }
   }
 }
 

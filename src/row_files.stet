@@ -6,7 +6,7 @@ import ./encoding { Buffer, Reader }
 import ./filter { Filter }
 import ./problem { Problem }
 import ./rule { Positive }
-import ./skipping { Group, no_match_is_skipped }
+import ./skipping { Group, Skipper }
 import ./stored { Stored }
 import ./value { Row }
 
@@ -24,15 +24,19 @@ fn path_of(folder: Path, name: Str) -> Path { "{folder}/rows/{name}" }
 
 // Returns the files that the filter can't skip.
 pub fn to_read(files: [RowFile], filter: Filter) -> List<RowFile> {
-  files.filter(file => file.group.may_match(filter))
-}
+  // A file is read if its group could hold a matching row, whichever rule it was written under.
+  claim every file in files {
+    every row: Row {
+      if file.group.has(row) and filter.matches(row) { result.has(file) }
+    }
+  }
 
-// A file is read if its group could hold a matching row, whichever rule it was written under.
-pub proof fn no_needed_file_is_skipped(files: [RowFile], filter: Filter, file: RowFile, row: Row) {
-  require files.has(file), file.group.has(row), filter.matches(row)
-  claim to_read(files, filter).has(file)
+  var skipper = Skipper.new(filter), needed = List<RowFile>()
+  for file in files {
+    if not skipper.skips(file.group) { needed.push(file) }
+  }
 
-  no_match_is_skipped(file.group, filter, row)
+  needed
 }
 
 // Fails unless the whole file is as it was written.

@@ -2,7 +2,7 @@
 import time
 import ./filter { Comparison, Filter }
 import ./rule { GroupKey, Rule, Term, Transform, is_key_of }
-import ./value { Value }
+import ./value { Row, Value }
 
 // The rows to which a rule gives one key. Each file records its group, rule and all, so it doesn't
 // matter what the table's rule has become since.
@@ -10,15 +10,38 @@ pub data Group { rule: Rule, key: GroupKey }
 
 pub spec fn Group.has(self, row: [Value]) -> Bool { is_key_of(@key, @rule.terms, row) }
 
-pub fn Group.may_match(self, filter: Filter) -> Bool {
-  translate(filter, @rule.terms).matches(@key)
+// Tries a filter on many groups, and translates it just once for each rule.
+pub type Skipper { pub readonly filter: Filter, translations: Map<Rule, Filter> = Map() }
+  claim every rule, on_keys in @translations { keeps_matches(on_keys, @filter, rule.terms) }
+
+spec fn keeps_matches(on_keys: Filter, filter: Filter, terms: [Term]) -> Bool {
+  every row: Row {
+    every key: GroupKey {
+      if is_key_of(key, terms, row) and filter.matches(row) { on_keys.matches(key) }
+    }
+  }
 }
 
-// A group is never skipped if a row that belongs in it matches.
-pub proof fn no_match_is_skipped(group: Group, filter: Filter, row: [Value]) {
-  claim if group.has(row) and filter.matches(row) { group.may_match(filter) }
+pub fn Skipper.new(filter: Filter) -> Skipper { Skipper { filter } }
 
-  translation_keeps_matches(filter, group.rule.terms, row, group.key)
+pub fn Skipper.skips(edit self, group: Group) -> Bool {
+  // A group is never skipped if a row that belongs in it matches.
+  claim every row: Row {
+    if group.has(row) and @filter.matches(row) { not result }
+  }
+
+  if @translations.get(group.rule) is some(on_keys) { return not on_keys.matches(group.key) }
+
+  on_keys = translate(@filter, group.rule.terms)
+  prove every row: Row {
+    every key: GroupKey {
+      if is_key_of(key, group.rule.terms, row) and @filter.matches(row) { on_keys.matches(key) }
+    }
+  } by {
+    translation_keeps_matches(@filter, group.rule.terms, row, key)
+  }
+
+  not @translations.get_or_insert(group.rule, on_keys).matches(group.key)
 }
 
 // Turns a filter on rows into a filter on keys, whose "columns" are the terms.
@@ -27,7 +50,8 @@ pub fn translate(filter: Filter, terms: [Term]) -> Filter {
     :constant(_) => filter
     :both(left, right) => both(translate(left, terms), translate(right, terms))
     :either(left, right) => either(translate(left, terms), translate(right, terms))
-    :compare(_, _, _) | :is_null(_) | :is_not_null(_) => translate_test(filter, terms, terms.size)
+    :compare(_, _, _) | :is_in(_, _) | :is_not_in(_, _) | :is_null(_) | :is_not_null(_) =>
+      translate_test(filter, terms, terms.size)
   }
 }
 
@@ -47,6 +71,13 @@ fn translate_for_term(test: Filter, term: Term, at: Size) -> Filter {
     :compare(column, comparison, value) if column == term.column => {
       on_keys = key_comparison(term.transform, comparison, value) else return :is_not_null(at)
       :compare(at, on_keys, term.transform.apply(value))
+    }
+    :is_in(column, values) if column == term.column =>
+      :is_in(at, Set.of(values.map(value => term.transform.apply(value))))
+    :is_not_in(column, values) if column == term.column => if term.transform is :identity {
+      :is_not_in(at, values)
+    } else {
+      :is_not_null(at)
     }
     else => :constant(true)
   }

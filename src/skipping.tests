@@ -25,7 +25,10 @@ test translated {
   "bucket(who, 16)", "who = 'abc'"     => "bucket(who, 16) = 12"
   "bucket(who, 16)", "who < 'abc'"     => "bucket(who, 16) is not null"
   "who", "who != 'o''neil'"            => "who != 'o''neil'"
-  "who", "who in ('a', 'b')"           => "(who = 'a' or who = 'b')"
+  "who", "who in ('a', 'b')"           => "who in ('a', 'b')"
+  "who", "who not in ('a', 'b')"       => "who not in ('a', 'b')"
+  "range(id, 10)", "id in (1, 2, -1)"  => "range(id, 10) in (0, -1)"
+  "range(id, 10)", "id not in (1, 2)"  => "range(id, 10) is not null"
   "who", "who = 'a' and id = 1"        => "who = 'a'"
   "who", "who = 'a' or id = 1"         => "true"
   "id, range(id, 10)", "id = 15"       => "id = 15 and range(id, 10) = 1"

@@ -2,7 +2,6 @@
 import ./encoding { encoded }
 import ./filter { Filter }
 import ./row_files { RowFile, Writer }
-import ./skipping { no_match_is_skipped }
 import ./value { Row }
 
 // The rows of each file, by its name. A proof can't see the disk, so a claim about rows is made for
@@ -49,16 +48,4 @@ pub spec fn Stored.has(self, files: [RowFile], row: Row) -> Bool {
 
 pub spec fn Stored.has_no_match(self, file: RowFile, filter: Filter) -> Bool {
   every row in @rows(file) { not filter.matches(row) }
-}
-
-pub proof fn skipped_file_has_no_match(file: RowFile, filter: Filter) {
-  claim every stored: Stored {
-    if stored.fits(file) and not file.group.may_match(filter) { stored.has_no_match(file, filter) }
-  }
-
-  prove every row: Row {
-    if file.group.has(row) and filter.matches(row) { file.group.may_match(filter) }
-  } by {
-    no_match_is_skipped(file.group, filter, row)
-  }
 }
