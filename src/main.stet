@@ -134,7 +134,7 @@ fn run(arguments: Options) {
     }
     :show => reports.print_summary(history.load(folder, none).snapshot)
     :log => reports.print_log(folder)
-    :latest => Console.print("{history.latest_number(folder)}")
+    :latest => io.write_stdout("{history.latest_number(folder)}\n")
   }
 }
 

@@ -74,12 +74,14 @@ fn print_file(folder: Path, file: RowFile, filter: Filter, print: fn([u8]) fails
 fn print_row(row: Row, print: fn([u8]) fails io.Error) { print(csv_rows.line(row)) }
 
 pub fn print_translations(snapshot: Snapshot, filter: Filter) {
-  for rule, files in snapshot.files.group_by(file => file.group.rule) {
-    on_keys = skipping.translate(filter, rule.terms)
-    Console.print("rule: {describe_rule(rule, snapshot.schema)}")
-    Console.print("  filter: {on_keys.to_text(rule.term_names(snapshot.schema))}")
-    Console.print("  files to read: {row_files.to_read(files, filter).size} of {files.size}")
-  }
+  io.with_stdout(print => {
+    for rule, files in snapshot.files.group_by(file => file.group.rule) {
+      on_keys = skipping.translate(filter, rule.terms)
+      print("rule: {describe_rule(rule, snapshot.schema)}\n")
+      print("  filter: {on_keys.to_text(rule.term_names(snapshot.schema))}\n")
+      print("  files to read: {row_files.to_read(files, filter).size} of {files.size}\n")
+    }
+  })
 }
 
 pub fn print_files(snapshot: Snapshot, filter: Filter) {
@@ -93,11 +95,13 @@ pub fn print_files(snapshot: Snapshot, filter: Filter) {
 }
 
 pub fn print_summary(snapshot: Snapshot) {
-  Console.print("manifest: {snapshot.number}")
-  Console.print("columns: {snapshot.schema.to_text()}")
-  Console.print("rule: {describe_rule(snapshot.rule, snapshot.schema)}")
-  Console.print("files: {snapshot.files.size}")
-  Console.print("rows: {total_rows(snapshot.files)}")
+  io.with_stdout(print => {
+    print("manifest: {snapshot.number}\n")
+    print("columns: {snapshot.schema.to_text()}\n")
+    print("rule: {describe_rule(snapshot.rule, snapshot.schema)}\n")
+    print("files: {snapshot.files.size}\n")
+    print("rows: {total_rows(snapshot.files)}\n")
+  })
 }
 
 pub fn print_log(folder: Path) {
