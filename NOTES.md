@@ -12,6 +12,13 @@
 - **Does a table have to be writable on a disk with no hard links?** Commits are refused there. A few
   such disks could claim a number safely by a rename, but the program can't tell them from those
   where two jobs would both win.
+- **How is a table repaired once a row file is damaged?** Only by restoring that file. Even
+  `overwrite true` reads the rows that it replaces, so it fails too.
+- **Should a job check that its input is whole?** It can't tell that a CSV was cut short, as when the
+  program that feeds it dies. It would need to be told how many rows to expect.
+- **Should losing the newest manifests be noticed?** If someone removes them, the table just looks
+  older, and their numbers are used again. Noticing would need a record outside the folder.
+- **Should a repeated option be refused?** `--read` adds up, but of two `--where`s, the last is used.
 
 ## Rules that must always hold
 1. Skipping files never hides a row that matches my filter, whichever rule grouped them.

@@ -55,6 +55,9 @@ filetable orders overwrite "who = 'di'" copies.csv --base "$base" --read "who = 
 
 That commits. Had the other job deleted one of Ann's rows, it would have exited with 3.
 
+Go through a file like that, and check that the scan succeeded. A job can't tell that its input was
+cut short, so `scan | overwrite` would commit just the rows that a failed scan had printed.
+
 | Exit code | Meaning |
 |-|-|
 | 0 | Done. |
@@ -72,7 +75,7 @@ is proved by itself. That the steps add up over a whole history of jobs is only 
 
 | Proved | Where it stops, and the rest is only tested |
 |-|-|
-| A row matches a filter just when SQL's logic says so, with nulls and `not`. | Parsing filters and rules. |
+| A row matches a filter just when SQL's logic says so, with nulls, lists and `not`. | Parsing filters and rules. |
 | Each row that's given to be written goes once into a file of its own group, and reads back the same. | Reading CSV, and passing each of its rows on. |
 | A scan prints each matching row as often as its files hold it, and no other, whichever files it skips. | Passing on `--at` and `--where`, writing CSV, and that it skips any file at all. |
 | Loading a manifest gives the table as of that number, whichever checkpoint it starts from. | The manifests' JSON, and finding the latest. |
@@ -82,13 +85,15 @@ is proved by itself. That the steps add up over a whole history of jobs is only 
 | That check refuses a winner if it added or deleted a row that matches those filters, or deleted from a file that a tidy is moving, and for no other conflict. | Telling it which files a tidy is moving, and that a job with no conflict goes on to commit. |
 | The files that a job's manifest removes are still in the table after the last winner. | That only one job can win each number. |
 | A commit changes just the files and the rule that it names, and its checkpoint is that result. If its new files have new names, no file is listed twice, and the table gains and loses just those files' rows. | That the names are new, which rests on random job ids and on creating files exclusively. |
-| A job stops trying once it has won a number, and doesn't report a commit otherwise. | That a commit, or a manifest that a reader has seen, survives a power cut. |
+| Before a job claims a number, it reads the manifest before that one again, and stops unless the expected job wrote it. | That it expects the right job, and so notices a table that was replaced while it ran. |
+| A job stops trying once it has won a number, and only reports a commit if its manifest got that number. | That a commit, or a manifest that a reader has seen, survives a power cut. |
 | A job removes only its draft and row files that are named with its writer's id, and removes no row file once its manifest may have been committed. | That no other job has that id, and that it cleans up at all. |
 | Changing the rule writes no row file, and no command rewrites or replaces any existing file. | |
 
 Checked at run time:
 - Before any commit, its new files must be just those that the job wrote and hasn't removed. No file
   may be added twice or removed twice.
+- Once a job has synced its new files, each must still be there, with the size that it wrote.
 - Before a tidy commits, its new files must also have the same number of rows as the old ones, and
   the same sum of the rows' hashes.
 - Each manifest and row file must match its checksum before it's used.
@@ -101,4 +106,6 @@ Tested:
 - A job commits all or nothing through a simulated kill, power cut or disk failure at each step,
   both alone and as it retries after losing a number. Retries are also tried on a simulated disk
   that has hard links but no exclusive rename.
-- A job that meets a damaged row file or a damaged winner commits nothing.
+- A job that meets a damaged row file or a damaged winner commits nothing. Nor does one whose new
+  files were removed, whose table was replaced, or whose disk has no hard links.
+- Lists of 15,000 values take seconds on a million rows in 10,000 files.
