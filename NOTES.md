@@ -1,24 +1,10 @@
 # Notes
 
 ## Open questions
-- **May an overwrite add rows outside the filter that it replaces?** It's refused, since running
-  that job twice would add those rows twice.
 - **Should old files ever be deleted?** The spec lets readers choose any manifest, so nothing that
   was committed is deleted. Nor are the files of a job that was killed, since they look just like
   those of a job that's still running. No reader sees them. Only clear them away when no job is
   running: a job checks that its files are there when it syncs them, but not after that.
-- **How does the engine know what a job read?** The job says so, with `--base` and `--read`. The
-  rows that an overwrite, a delete or a tidy replaces always count.
-- **Does a table have to be writable on a disk with no hard links?** Commits are refused there. A few
-  such disks could claim a number safely by a rename, but the program can't tell them from those
-  where two jobs would both win.
-- **How is a table repaired once a row file is damaged?** Only by restoring that file. Even
-  `overwrite true` reads the rows that it replaces, so it fails too.
-- **Should a job check that its input is whole?** It can't tell that a CSV was cut short, as when the
-  program that feeds it dies. It would need to be told how many rows to expect.
-- **Should losing the newest manifests be noticed?** If someone removes them, the table just looks
-  older, and their numbers are used again. Noticing would need a record outside the folder.
-- **Should a repeated option be refused?** `--read` adds up, but of two `--where`s, the last is used.
 
 ## Rules that must always hold
 1. Skipping files never hides a row that matches my filter, whichever rule grouped them.
@@ -28,6 +14,9 @@
 5. Readers see all of a job's change or none of it.
 6. A manifest gives the same rows whenever I read it. If its files are damaged, I'm told so.
 7. Changing the grouping rule rewrites no row file.
+8. A job that I gave `--rows N` adds exactly N rows, or commits nothing.
+9. A drop takes out only the one file that I named, and never a file that it found sound.
+10. If a drop may have taken rows that my job read or replaces, my job commits nothing.
 
 ## Other rules
 - A table's columns never change. Any cell may be null, rows may repeat, and a scan's order isn't
@@ -35,22 +24,40 @@
 - A column's name is ASCII letters, digits and underscores, and can't be a filter's keyword.
 - A filter's parentheses nest less than 1,000 deep.
 - A long `in` list is as quick as a short one, but each part of a long `or` is tried on every row.
+- An option that takes a value may be given only once, even with the same value, except `--read`.
+  A flag may be repeated.
 - Input has to name every column in its header, in any order. One bad row refuses the whole job.
 - Blank input lines are skipped, except in a table of one column, where each is a null.
+- With `--rows N`, the input has to hold N rows and end with LF or CR LF. The header and skipped
+  lines don't count, and a row that spans lines counts once. Input that's empty or has no last line
+  ending is reported as cut short, even if its count or its last row is wrong too.
+- An overwrite refuses rows outside its filter, since running it twice would add those twice.
+- A job declares what it read, by `--base` and `--read`. The rows that an overwrite, a delete or a
+  tidy replaces always count.
 - A job with no rows to add, delete or move commits nothing, but is still checked for conflicts.
 - With no `--base`, a job is based on the latest manifest when it starts.
 - If a table is created again, or restored to before a manifest that a running job has seen, that
   job has a conflict.
 - A row that a winner overwrote with an identical one counts as changed.
-- Losing to a tidy or to a change of rule is never a conflict. A job's new rows keep the rule of its
-  base, and of two changes of rule, the later commit stands.
-- A tidy is refused if a winner deleted rows from its files, or from any that another tidy wrote
-  when it replaced those.
+- Losing to a change of rule is never a conflict, and losing to a tidy is one only for a drop. A
+  job's new rows keep the rule of its base, and of two changes of rule, the later commit stands.
+- A tidy is refused if a winner dropped or deleted rows from one of its files, or any that another
+  tidy wrote when it replaced those. Its `--where` doesn't count as a filter that it read.
+- A drop takes a file that the latest manifest lists, and that's missing or fails its size or
+  checksum. It exits with 2 for one that's sound or isn't listed, and with 1 for any other failed
+  read. It removes nothing from the disk, and earlier manifests still list the file.
+- A job that a drop beat has a conflict, unless every filter that it read or replaces skips that
+  file. If it meets the damage first, in its base or in an earlier winner, it exits with 1.
+- A drop that loses a race retries, unless a winner took its file out of the table, which is a
+  conflict. It reads the file once, so one that's restored after that is still dropped.
 - Retries have no limit, and jobs don't queue. So a commit of very many files may keep losing for as
   long as others commit many times a second.
 - A row file is closed once it has `create --file-size` bytes, by default 16 MiB, and tidying merges
   only smaller ones. A job closes all its files early once it holds 128 MiB of rows (or the file
   size, if that's more), so a large append or regroup can leave work for the next tidy.
+- A disk without hard links takes no commits, since two jobs might both win one number there.
+- Removing the newest manifests by hand isn't noticed. The table looks older, and their numbers are
+  used again.
 - A scan that meets a damaged file exits with 1, but may already have printed other files' rows.
 - A command syncs the list of manifests before it reads one, for rule 6. If the disk fails that sync,
   it warns and reads on.
