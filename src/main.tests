@@ -730,3 +730,39 @@ test "no job commits if any of its new files is gone or cut short before it's sy
     expect table_state() == state and stored_row_files() == stored
   })
 }
+
+test "a second --where or --base doesn't replace the first" with scenarios {
+  with_untidy_table(() => {
+    _ = tool(`delete "who = 'bo'"`)
+    expect refusal(`scan --where "who = 'ann'" --where "day >= 2027-02-01"`)
+      == "2 --where was given twice (see --help)"
+    expect refusal(`append --base 3 --read "who = 'bo'" --base 4 --read "who = 'cy'"`, "5,cy,\n")
+      == "2 --base was given twice (see --help)"
+    expect tool("latest") == "4\n"
+  })
+}
+
+test "every command refuses a second value for an option" with scenarios {
+  (command, option) = match each(0..4) {
+    0 => ("create id:int", each("--rule id", "--file-size 9"))
+    1 => (each("scan", "explain", "files"), each("--at 2", "--where true"))
+    2 => ("tidy", each("--where true", "--label a", "--base 3"))
+    else => (
+      each("append", "overwrite true", "delete true", "set-rule id"),
+      each("--label a", "--base 3"),
+    )
+  }
+
+  with_untidy_table(() => {
+    expect refusal("{command} {option} {option.replace(" ", "=")}", "5,cy,\n")
+      == "2 {option.cut(' ').0} was given twice (see --help)"
+    expect tool("latest") == "3\n"
+  })
+}
+
+test "--read and flags may be repeated" with scenarios {
+  with_untidy_table(() => {
+    expect tool("tidy --regroup --regroup") == "committed manifest 4\n"
+    expect tool("delete id=1 --base 3 --read id=2 --read id=3") == "committed manifest 5\n"
+  })
+}
