@@ -24,7 +24,8 @@ filetable orders scan --at 2    # January is still there
 filetable orders log
 ```
 
-`filetable --help` lists the commands, and each has its own `--help`.
+`filetable --help` lists the commands, and each has its own `--help`. An option that takes a value
+may be given only once, except `--read`.
 
 - **Rows** come and go as CSV with a header. A column is an `int`, a `text` or a `date`. An empty
   cell is a null, and `""` is an empty text.

@@ -48,7 +48,7 @@ claim never uses file_details.make_hard_link except [history.try_claim]
 claim never uses history.try_claim except [Transaction.commit, history.create]
 
 fn main() -> u8 {
-  arguments = cli.read<Options>("filetable") catch e { return cli.report(e) }
+  arguments = cli.read<Options>("filetable", reject_repeats: true) catch e { return cli.report(e) }
   run(arguments) catch e {
     return match e {
       io.Error(failure) => report_error(1, "{failure}")
