@@ -56,8 +56,10 @@ filetable orders overwrite "who = 'di'" copies.csv --base "$base" --read "who = 
 
 That commits. Had the other job deleted one of Ann's rows, it would have exited with 3.
 
-Go through a file like that, and check that the scan succeeded. A job can't tell that its input was
-cut short, so `scan | overwrite` would commit just the rows that a failed scan had printed.
+Go through a file like that, and check that the scan succeeded. Or, if you know how many rows there
+should be, give `append` or `overwrite` `--rows N`. It then exits with 2 unless its input has just
+N rows and ends with a line ending. Without that, a job can't tell that its input was cut short, so
+`scan | overwrite` would commit just the rows that a failed scan had printed.
 
 | Exit code | Meaning |
 |-|-|

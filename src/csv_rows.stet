@@ -7,14 +7,17 @@ import ./problem { Problem }
 import ./schema { Schema }
 import ./value { Row, Value }
 
-// Reads the file, or else standard input, and passes on each row with its line number.
-pub fn each_row<E>(source: Path?, schema: Schema, visit: fn(Row, Int) fails E) {
+// Reads the file, or else standard input, and passes on each row with its line number. With
+// `needs_ending`, the input has to end with a line ending, since a cell that's cut may look whole.
+pub fn each_row<E>(source: Path?, schema: Schema, needs_ending: Bool, visit: fn(Row, Int) fails E) {
   var input = io.reader_or_stdin(source), lines = streams.LineReader.new(system.no_limit)
   var reader = csv.line_reader(','), header: List<Size>? = none
   var nulls = List<Bool>(), row: Row = []
   reader.max_row_bytes = system.no_limit
 
   while next_line(edit lines, edit input) {
+    if needs_ending and not lines.line_with_ending().ends_with("\n") { fail cut_short() }
+
     match reader.add_line(lines.line_with_ending()) {
       :invalid(reason) => fail invalid_line(reader.error_line(), "{reason.message()}")
       :row => if header is some(positions) {
@@ -37,6 +40,7 @@ pub fn each_row<E>(source: Path?, schema: Schema, visit: fn(Row, Int) fails E) {
     fail invalid_line(reader.error_line(), "{reason.message()}")
   }
 
+  if needs_ending and lines.number == 0 { fail cut_short() }
   if header is none { fail Problem.invalid("the input has no header line") }
 }
 
@@ -83,6 +87,10 @@ fn read_cells(
 
 pub fn invalid_line(line_number: Int, reason: Str) -> Problem {
   :invalid("line {line_number}: {reason}")
+}
+
+fn cut_short() -> Problem {
+  :invalid("the input doesn't end with a line ending, so it may be cut short")
 }
 
 pub fn header_line(schema: Schema) -> Text {

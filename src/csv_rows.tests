@@ -7,7 +7,7 @@ fn rows_in(text: Str, schema: Schema) -> List<Row> {
   var rows = List<Row>()
   path: Path = "in.csv"
   io.save(path, text)
-  each_row(path, schema, (row, _) => rows.push(row))
+  each_row(path, schema, needs_ending: false, (row, _) => rows.push(row))
   rows
 }
 

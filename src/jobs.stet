@@ -6,20 +6,23 @@ import ./deletion { Deletion, Rewrite }
 import ./filter { Filter }
 import ./history
 import ./manifest { Change }
-import ./row_files { RowFile, Writer }
+import ./problem { Problem }
+import ./row_files { RowFile, Writer, total_rows }
 import ./rule { Rule }
 
 // The rows to replace. The manifest records the filter's text, for other jobs' conflict checks.
 pub data Target { filter: Filter, text: Text }
 
-// Here and in `overwrite`, the rows come from a CSV file, or else from standard input.
-pub fn append(edit transaction: Transaction, source: Path?) -> Outcome {
-  inserted = write_input(edit transaction, source, allowed: :constant(true))
+// The rows to add, which come from a CSV file, or else from standard input.
+pub data Input { file: Path?, expected_rows: Size? }
+
+pub fn append(edit transaction: Transaction, input: Input) -> Outcome {
+  inserted = write_input(edit transaction, input, allowed: :constant(true))
   transaction.commit((_, _) => Change { action: :append, inserted })
 }
 
-pub fn overwrite(edit transaction: Transaction, target: Target, source: Path?) -> Outcome {
-  inserted = write_input(edit transaction, source, allowed: target.filter)
+pub fn overwrite(edit transaction: Transaction, target: Target, input: Input) -> Outcome {
+  inserted = write_input(edit transaction, input, allowed: target.filter)
   replace_rows(edit transaction, target, Change { action: :overwrite, inserted })
 }
 
@@ -34,9 +37,10 @@ pub fn set_rule(edit transaction: Transaction, rule: Rule) -> Outcome {
   transaction.commit((_, _) => Change { action: :set_rule, new_rule: rule })
 }
 
-fn write_input(edit transaction: Transaction, source: Path?, allowed: Filter) -> List<RowFile> {
+fn write_input(edit transaction: Transaction, input: Input, allowed: Filter) -> List<RowFile> {
   var batch = Batch.new(transaction.snapshot.rule)
-  csv_rows.each_row(source, transaction.snapshot.schema, (row, line) => {
+  needs_ending = input.expected_rows is not none
+  csv_rows.each_row(input.file, transaction.snapshot.schema, needs_ending, (row, line) => {
     if not allowed.matches(row) {
       fail csv_rows.invalid_line(line, "the row doesn't match the filter that's being overwritten")
     }
@@ -44,7 +48,14 @@ fn write_input(edit transaction: Transaction, source: Path?, allowed: Filter) ->
     batch.add(row, edit transaction.writer)
   })
 
-  batch.finish(edit transaction.writer)
+  files = batch.finish(edit transaction.writer)
+  found = total_rows(files)
+  if input.expected_rows is some(expected) and found != expected {
+    noun = if expected == 1 { "row" } else { "rows" }
+    fail Problem.invalid("expected {expected} {noun}, found {found}")
+  }
+
+  files
 }
 
 // Commits `addition` together with the deletion of the target's rows.

@@ -8,7 +8,7 @@ import ./commit { Outcome, Transaction }
 import ./filter { Filter }
 import ./filter_syntax
 import ./history
-import ./jobs { Target }
+import ./jobs { Input, Target }
 import ./manifest { Manifest, Snapshot }
 import ./options { Command, Create, Options, Read, Write }
 import ./problem { Problem }
@@ -69,15 +69,15 @@ fn report_error(exit_code: u8, message: Str) -> u8 {
 // The filters for the rows that a command reads or replaces.
 spec fn needed_filters(command: Command) -> [Text] {
   match command {
-    :append(_, write) | :set_rule(_, write) => write.reads
-    :overwrite(text, _, write) | :delete(text, write) => write.reads + [text]
+    :append(_, write, _) | :set_rule(_, write) => write.reads
+    :overwrite(text, _, write, _) | :delete(text, write) => write.reads + [text]
     :create(_, _) | :tidy(_) | :scan(_) | :explain(_) | :files(_) | :show | :log | :latest => []
   }
 }
 
 spec fn chosen_base(command: Command) -> Positive? {
   match command {
-    :append(_, write) | :set_rule(_, write) | :overwrite(_, _, write) | :delete(_, write) =>
+    :append(_, write, _) | :set_rule(_, write) | :overwrite(_, _, write, _) | :delete(_, write) =>
       write.base
     :tidy(how) => how.base
     :create(_, _) | :scan(_) | :explain(_) | :files(_) | :show | :log | :latest => none
@@ -102,10 +102,12 @@ fn run(arguments: Options) {
   folder = arguments.folder.path()
   match arguments.command {
     :create(columns, create) => create_table(folder, columns, create)
-    :append(file, write) =>
-      run_job(folder, write, (edit job) => jobs.append(edit job, file?.path()))
-    :overwrite(text, file, write) => run_job(folder, write, (edit job) => {
-      jobs.overwrite(edit job, parse_target(text, job.snapshot.schema), file?.path())
+    :append(file, write, expected) => run_job(folder, write, (edit job) => {
+      jobs.append(edit job, Input { file: file?.path(), expected_rows: expected.rows })
+    })
+    :overwrite(text, file, write, expected) => run_job(folder, write, (edit job) => {
+      input = Input { file: file?.path(), expected_rows: expected.rows }
+      jobs.overwrite(edit job, parse_target(text, job.snapshot.schema), input)
     })
     :delete(text, write) => run_job(folder, write, (edit job) => {
       jobs.delete(edit job, parse_target(text, job.snapshot.schema))

@@ -743,10 +743,11 @@ test "a second --where or --base doesn't replace the first" with scenarios {
 }
 
 test "every command refuses a second value for an option" with scenarios {
-  (command, option) = match each(0..4) {
+  (command, option) = match each(0..5) {
     0 => ("create id:int", each("--rule id", "--file-size 9"))
     1 => (each("scan", "explain", "files"), each("--at 2", "--where true"))
     2 => ("tidy", each("--where true", "--label a", "--base 3"))
+    3 => (each("append", "overwrite true"), "--rows 1")
     else => (
       each("append", "overwrite true", "delete true", "set-rule id"),
       each("--label a", "--base 3"),
@@ -764,5 +765,67 @@ test "--read and flags may be repeated" with scenarios {
   with_untidy_table(() => {
     expect tool("tidy --regroup --regroup") == "committed manifest 4\n"
     expect tool("delete id=1 --base 3 --read id=2 --read id=3") == "committed manifest 5\n"
+  })
+}
+
+// Starts at manifest 2, with one row. Each row that a job reads gets a file at once.
+fn with_tiny_files(scene: fn()) {
+  scenarios.run(main, autostart: false, () => {
+    _ = tool("create id:int,who:text,day:date --file-size 1")
+    _ = tool("append", "1,ann,\n")
+    scene()
+  })
+}
+
+test "a job with --rows adds just that many, or commits nothing and leaves no files"
+    with scenarios {
+  job = each("append", "overwrite 'id > 1'")
+  rows = "\n3,\"c\n\ny\",\r\n\r\n4,di,\n\n"
+  with_tiny_files(() => {
+    stored = stored_row_files()
+    expect refusal("{job} --rows 0", rows) == "2 expected 0 rows, found 2"
+    expect refusal("{job} --rows 1", rows) == "2 expected 1 row, found 2"
+    expect refusal("{job} --rows 3", rows) == "2 expected 3 rows, found 2"
+    expect refusal("{job} --rows 2") == "2 expected 2 rows, found 0"
+    expect refusal("{job} --rows -1").starts_with("2 --rows must be at least 0")
+    expect table_state() == "2: 1 in 1" and stored_row_files() == stored
+
+    expect tool("{job} --rows 0") == "nothing to change in manifest 2\n"
+    expect tool("{job} --rows 2", rows) == "committed manifest 3\n"
+    expect ids("--where 'id != 3'") == "1 4" and file_count() == 3
+    expect tool("overwrite true --rows 0") == "committed manifest 4\n" and ids() == ""
+  })
+}
+
+test "a job with --rows refuses input that's cut at any byte" with scenarios {
+  (job, ending) = (each("append", "overwrite true"), each("\n", "\r\n"))
+  whole = "who,day,id\n\"c\ny\",2027-02-20,3\n\né,2027-03-05,12345\n".replace("\n", ending)
+  with_tiny_files(() => {
+    stored = stored_row_files()
+    for size in 0..whole.size {
+      cut = whole.bytes[..size]
+      write_file("cut.csv", cut)
+      message = refusal("{job} cut.csv --rows 2")
+      expect message.starts_with("2 ")
+      expect message.ends_with("cut short") == not cut.ends_with("\n")
+    }
+
+    expect table_state() == "2: 1 in 1" and stored_row_files() == stored
+    expect run_command("t {job} --rows 2", input: whole).stdout == "committed manifest 3\n"
+  })
+}
+
+test "--rows counts a blank line in a table of one column, where it's a null" with scenarios {
+  scenarios.run(main, autostart: false, () => {
+    _ = tool("create id:int")
+    expect run_command("t append --rows 1", input: "id\n1\n\n").exit_code == 2
+    expect run_command("t append --rows 2", input: "id\n1\n\n").exit_code == 0
+  })
+}
+
+test "only append and overwrite take --rows" with scenarios {
+  command = each("create id:int", "delete true", "set-rule id", "tidy", "scan", "files", "log")
+  with_table(() => {
+    expect refusal("{command} --rows 0").starts_with("2 unknown option --rows")
   })
 }

@@ -7,8 +7,9 @@ pub data Options { folder: cli.File, command: Command }
 
 pub type Command =
   | create(columns: Text, Create)  // make a table, with columns such as id:int,who:text,day:date
-  | append(file: cli.File?, Write)  // add the rows of a CSV file, or of standard input
-  | overwrite(filter: Text, file: cli.File?, Write)  // replace the rows that match with new ones
+  | append(file: cli.File?, Write, Expected)  // add the rows of a CSV file, or of standard input
+  // replace the rows that match with new ones
+  | overwrite(filter: Text, file: cli.File?, Write, Expected)
   | delete(filter: Text, Write)  // delete the rows that match
   | tidy(Tidy)  // merge each group's small files
   | set_rule(rule: Text, Write)  // change how new rows are grouped
@@ -30,6 +31,10 @@ pub data Write {
   reads: List<Text>,  // rows that it read there, which nobody may have changed since
 } where reads.is_empty() or base is not none, "--read needs --base, the manifest that was read"
 
+pub data Expected {
+  rows: Size?,  // refuse the input unless it has this many rows, and ends with a line ending
+}
+
 pub data Tidy {
   filter: Text = "true",  // only tidy the files that this filter can't skip
   regroup: Bool,          // also rewrite files of earlier rules, by the current one
@@ -45,5 +50,6 @@ pub data Read {
 pub Options is cli.Cli { folder as "TABLE", command as "COMMAND" }
 pub Create is cli.Cli { rule as "--rule RULE" }
 pub Write is cli.Cli { reads as "--read FILTER" }
+pub Expected is cli.Cli
 pub Tidy is cli.Cli { filter as "--where FILTER" }
 pub Read is cli.Cli { filter as "--where FILTER" }

@@ -11,14 +11,22 @@ expect_rows() {
   [ "$(sort found | cksum)" = "$(awk -F, "NR == 1 || ($2)" in.csv | sort | cksum)" ]
 }
 
-awk -v rows="${ROWS:-1000000}" 'BEGIN {
+rows=${ROWS:-1000000}
+awk -v rows="$rows" 'BEGIN {
   print "id,who,day"
   for (i = 0; i < rows; i++)
     printf "%d,customer%d,%d-%02d-%02d\n", i, i % 9973, 2023 + i % 5, 1 + i % 12, 1 + i % 23
 }' > in.csv
 
 table create id:int,who:text,day:date --rule 'month(day)' --file-size 200000
-table append in.csv
+
+# Input that's cut short leaves nothing behind, though most of its files had been written.
+code=0
+sed '$d' in.csv | table append --rows "$rows" || code=$?
+[ "$code" = 2 ]
+[ -z "$(ls t/rows)" ]
+
+table append in.csv --rows "$rows"
 expect_rows 'day >= 2027-11-15' '$3 >= "2027-11-15"'
 
 # A long list takes about as long as one value.
