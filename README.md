@@ -69,6 +69,17 @@ N rows and ends with a line ending. Without that, a job can't tell that its inpu
 | 3 | A conflict. Nothing was committed, so start the job over from the latest manifest. |
 | 4 | The disk failed during the commit. As after a kill, look in `log` before you run it again. |
 
+## When a row file is lost
+
+A command that needs a missing or damaged row file exits with 1, and names it. Restore it if you
+can. If you can't, `drop FILE` gives up its rows, by committing a manifest without it. FILE is a name
+as `files` prints it, beside the group that you may want to load again.
+
+A drop exits with 2 if the file is sound or the latest manifest doesn't list it, and with 1 if it
+can't be read for another reason, such as permissions. Nothing is removed from the disk. Earlier
+manifests still report the damage, and read as before if the file is restored. Builds from before
+`drop` can't read its manifest, so update every job and reader first.
+
 ## What's proved and what's tested
 
 The proofs are about one command at a time. They suppose that a file gives back the bytes that were

@@ -30,6 +30,25 @@ pub fn delete(edit transaction: Transaction, target: Target) -> Outcome {
   replace_rows(edit transaction, target, Change { action: :delete })
 }
 
+// Takes a missing or damaged file out of the table, with all of its rows.
+pub fn drop(edit transaction: Transaction, name: Str) -> Outcome {
+  file = transaction.snapshot.files.first_where(listed => listed.name == name)
+    else fail Problem.invalid("manifest {transaction.snapshot.number} has no row file {name}")
+
+  if not file.is_lost(transaction.folder) {
+    fail Problem.invalid("row file {name} is sound, so it can't be dropped")
+  }
+
+  change = Change { action: :drop, removed: [file], deleted: "true" }
+  transaction.commit((snapshot, _) => {
+    if not snapshot.can_apply(change) {
+      fail Problem.conflict("conflict: another job has taken row file {name} out of the table")
+    }
+
+    change
+  })
+}
+
 // Files that are already written keep their own rule, even those of a job that's still running.
 pub fn set_rule(edit transaction: Transaction, rule: Rule) -> Outcome {
   claim Writer.save never called

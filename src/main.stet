@@ -71,7 +71,8 @@ spec fn needed_filters(command: Command) -> [Text] {
   match command {
     :append(_, write, _) | :set_rule(_, write) => write.reads
     :overwrite(text, _, write, _) | :delete(text, write) => write.reads + [text]
-    :create(_, _) | :tidy(_) | :scan(_) | :explain(_) | :files(_) | :show | :log | :latest => []
+    :create(_, _) | :drop(_, _) | :tidy(_) => []
+    :scan(_) | :explain(_) | :files(_) | :show | :log | :latest => []
   }
 }
 
@@ -80,7 +81,8 @@ spec fn chosen_base(command: Command) -> Positive? {
     :append(_, write, _) | :set_rule(_, write) | :overwrite(_, _, write, _) | :delete(_, write) =>
       write.base
     :tidy(how) => how.base
-    :create(_, _) | :scan(_) | :explain(_) | :files(_) | :show | :log | :latest => none
+    :create(_, _) | :drop(_, _) | :scan(_) | :explain(_) | :files(_) | :show | :log | :latest =>
+      none
   }
 }
 
@@ -112,6 +114,11 @@ fn run(arguments: Options) {
     :delete(text, write) => run_job(folder, write, (edit job) => {
       jobs.delete(edit job, parse_target(text, job.snapshot.schema))
     })
+    :drop(name, how) => run_job(
+      folder,
+      Write { label: how.label, base: none, reads: [] },
+      (edit job) => jobs.drop(edit job, name),
+    )
     :tidy(how) => run_job(
       folder,
       Write { label: how.label, base: how.base, reads: [] },

@@ -506,13 +506,18 @@ fn has_draft() -> Bool {
   main_host().edit_disk(disk => disk.files.any((path, _) => path.contains("manifests/draft-")))
 }
 
-// Starts a job, and has a rival commit while the job waits for its draft manifest to be synced. So
-// the job's next step is to claim a number that's taken.
-fn start_losing(job: Str, rival: Str) -> HostProcess {
+// Starts a job, and returns while it waits for its draft manifest to be synced.
+fn start_stalled(job: Str) -> HostProcess {
   set_disk_fault(:slow(10s))
   process = start_command("t {job}")
   wait_for(5m, () => has_draft())
   set_disk_fault(:ok)
+  process
+}
+
+// Has a rival commit while the job is stalled, so its next step is to claim a number that's taken.
+fn start_losing(job: Str, rival: Str) -> HostProcess {
+  process = start_stalled(job)
   expect tool(rival) == "committed manifest 4\n" and has_draft()
   process
 }
@@ -743,11 +748,12 @@ test "a second --where or --base doesn't replace the first" with scenarios {
 }
 
 test "every command refuses a second value for an option" with scenarios {
-  (command, option) = match each(0..5) {
+  (command, option) = match each(0..6) {
     0 => ("create id:int", each("--rule id", "--file-size 9"))
     1 => (each("scan", "explain", "files"), each("--at 2", "--where true"))
     2 => ("tidy", each("--where true", "--label a", "--base 3"))
     3 => (each("append", "overwrite true"), "--rows 1")
+    4 => ("drop name", "--label a")
     else => (
       each("append", "overwrite true", "delete true", "set-rule id"),
       each("--label a", "--base 3"),
@@ -824,8 +830,110 @@ test "--rows counts a blank line in a table of one column, where it's a null" wi
 }
 
 test "only append and overwrite take --rows" with scenarios {
-  command = each("create id:int", "delete true", "set-rule id", "tidy", "scan", "files", "log")
+  command =
+    each("create id:int", "delete true", "drop x", "set-rule id", "tidy", "scan", "files", "log")
   with_table(() => {
     expect refusal("{command} --rows 0").starts_with("2 unknown option --rows")
+  })
+}
+
+type Damage = missing | shorter | longer | altered
+
+// Returns what the file held.
+fn damage_file(name: Str, damage: Damage) -> List<u8> {
+  path = "t/rows/{name}"
+  contents = read_file_bytes(path) else panic("the file is there")
+  match damage {
+    :missing => remove_file(path)
+    :shorter => write_file(path, contents[1..])
+    :longer => write_file(path, concat([contents, "\n"]))
+    :altered => write_file(path, contents.map(byte => byte ^ 1))
+  }
+
+  contents
+}
+
+// The file that has rows 1 and 2.
+fn january_file() -> Text { listed_files(2)[0].name }
+
+test "dropping a lost file unblocks the table, and leaves the disk and the past alone"
+    with scenarios {
+  with_table(() => {
+    name = january_file()
+    contents = damage_file(name, each(Damage.all))
+    stored = stored_row_files()
+    expect tool("drop {name} --label lost") == "committed manifest 3\n"
+    expect table_state() == "3: 3 in 1" and stored_row_files() == stored
+    expect log_without_times()[3] == "3,drop,lost,0,2"
+    expect refusal("drop {name}") == "2 manifest 3 has no row file {name}"
+
+    expect tool(`delete "who = 'cy'"`) == "nothing to change in manifest 3\n"
+    expect tool("overwrite 'day < 2027-02-01' january.csv") == "committed manifest 4\n"
+    expect run_command("t scan --at 2").exit_code == 1
+    write_file("t/rows/{name}", contents)
+    expect ids("--at 2") == "1 2 3" and ids() == "3 8"
+  })
+}
+
+test "a drop takes only the file that it names, though others are lost too" with scenarios {
+  with_untidy_table(() => {
+    files = listed_files(3)
+    for file in files { _ = damage_file(file.name, :missing) }
+    chosen = files[each(0..4)]
+    expect refusal("drop {chosen.name.cut_last('-').0}").starts_with("2 manifest 3 has no row file")
+    expect refusal("drop t/rows/{chosen.name}").starts_with("2 manifest 3 has no row file")
+    _ = tool("drop {chosen.name}")
+    expect listed_files(4) == files.filter(file => file != chosen)
+  })
+}
+
+test "a file that's sound, or that may not be read, isn't dropped" with scenarios {
+  with_table(() => {
+    name = january_file()
+    expect refusal("drop {name}") == "2 row file {name} is sound, so it can't be dropped"
+    path = stored_row_files()[0]
+    main_host().edit_disk(disk => disk.denied.push(path))
+    message = refusal("drop {name}")
+    expect message.starts_with("1 ") and message.contains("denied")
+    expect tool("latest") == "2\n"
+  })
+}
+
+test "whatever fails, a sound file isn't dropped" with scenarios {
+  with_table(() => {
+    name = january_file()
+    expect simulate(() => run_command("t drop {name}")).exit_code is 1 | 2 | 137 | 143
+    expect table_state() == "2: 1 2 3 in 2"
+  })
+}
+
+test "whatever fails, a drop commits whole or not at all" with scenarios {
+  with_table(() => {
+    _ = damage_file(january_file(), each(Damage.missing, :altered))
+    check_all_or_nothing("t drop {january_file()}", reads: ["t files", "t show"])
+  })
+}
+
+test "a drop that loses a race retries" with scenarios {
+  with_untidy_table(() => {
+    (name, other) = (january_file(), listed_files(3)[2].name)
+    for lost in [name, other] { _ = damage_file(lost, :missing) }
+    rival = each("append january.csv", "tidy --where day=2027-02-01", "drop {other}")
+    loser = start_losing("drop {name}", rival)
+    expect loser.wait_for_exit(1h) == 0 and loser.stdout() == "committed manifest 5\n"
+    expect listed_files(5) == listed_files(4).filter(file => file.name != name)
+  })
+}
+
+test "a drop has a conflict if a winner took its file out of the table" with scenarios {
+  with_untidy_table(() => {
+    name = january_file()
+    contents = damage_file(name, :missing)
+    loser = start_stalled("drop {name}")
+    rival = each("drop {name}", "tidy", "delete id=2")
+    if not rival.starts_with("drop") { write_file("t/rows/{name}", contents) }
+    expect tool(rival) == "committed manifest 4\n"
+    expect loser.wait_for_exit(1h) == 3
+    expect tool("latest") == "4\n" and not has_draft()
   })
 }

@@ -21,7 +21,7 @@ pub data Snapshot {
   files: List<RowFile>,
 }
 
-pub type Action = create | append | overwrite | delete | tidy | set_rule
+pub type Action = create | append | overwrite | delete | tidy | set_rule | drop
 
 // What one commit does to the table.
 pub data Change {

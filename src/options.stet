@@ -11,6 +11,7 @@ pub type Command =
   // replace the rows that match with new ones
   | overwrite(filter: Text, file: cli.File?, Write, Expected)
   | delete(filter: Text, Write)  // delete the rows that match
+  | drop(file: Text, Drop)  // give up a missing or damaged row file, named as `files` prints it
   | tidy(Tidy)  // merge each group's small files
   | set_rule(rule: Text, Write)  // change how new rows are grouped
   | scan(Read)  // print rows as CSV
@@ -35,6 +36,10 @@ pub data Expected {
   rows: Size?,  // refuse the input unless it has this many rows, and ends with a line ending
 }
 
+pub data Drop {
+  label: Text = "",  // a name for this job in the log
+}
+
 pub data Tidy {
   filter: Text = "true",  // only tidy the files that this filter can't skip
   regroup: Bool,          // also rewrite files of earlier rules, by the current one
@@ -51,5 +56,6 @@ pub Options is cli.Cli { folder as "TABLE", command as "COMMAND" }
 pub Create is cli.Cli { rule as "--rule RULE" }
 pub Write is cli.Cli { reads as "--read FILTER" }
 pub Expected is cli.Cli
+pub Drop is cli.Cli
 pub Tidy is cli.Cli { filter as "--where FILTER" }
 pub Read is cli.Cli { filter as "--where FILTER" }

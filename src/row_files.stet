@@ -53,6 +53,16 @@ fn RowFile.read(self, folder: Path) -> List<u8> {
   contents
 }
 
+// Whether the file is missing or damaged. Fails if it can't be read for any other reason.
+pub fn RowFile.is_lost(self, folder: Path) -> Bool {
+  _ = @read(folder) catch e {
+    if e is Problem.damaged(_) | io.Error { reason: :missing, .. } { return true }
+    fail e
+  }
+
+  false
+}
+
 // The whole file is checked before its first row is read.
 pub fn RowFile.open(self, folder: Path) -> Reader {
   claim if succeeds { result.done.is_empty() }

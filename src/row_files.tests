@@ -71,3 +71,11 @@ test "a write that the disk only refuses as the file is closed is a failure" {
   Disk.close.answer_next(:failed(:full))
   expect writer.save(group, buffer) fails io.Error { reason: :full, .. }
 }
+
+test "a disk error doesn't make a file count as lost" {
+  var writer = Writer.new("t", uuid.nil, 1000)
+  file = write_rows(edit writer, "", [[:int(1)]])[0]
+  Fs.read.answer_next(:failed(each(:other, :denied)))
+  expect file.is_lost("t") fails io.Error { .. }
+  expect not file.is_lost("t")
+}
