@@ -80,6 +80,11 @@ can't be read for another reason, such as permissions. Nothing is removed from t
 manifests still report the damage, and read as before if the file is restored. Builds from before
 `drop` can't read its manifest, so update every job and reader first.
 
+Nobody can know which rows a dropped file held. So a job that a drop beat has a conflict, unless
+every filter that it read or replaces skips that file, as `files --where` would. A tidy has one if
+it was moving that file's rows. A job that meets the damage first exits with 1. A drop that loses a
+race tries again, unless a winner took its file out of the table, which is a conflict.
+
 ## What's proved and what's tested
 
 The proofs are about one command at a time. They suppose that a file gives back the bytes that were

@@ -1,5 +1,5 @@
 // Decides whether a commit that beat a job is a real conflict. The files' groups rule out most
-// commits, and for the rest, the rows themselves decide.
+// commits, and for the rest, the rows themselves decide, unless they were lost.
 import ./filter { Filter }
 import ./manifest { Change, Manifest }
 import ./problem { Problem }
@@ -41,7 +41,7 @@ pub spec fn changes_row(change: Change, row: Row, schema: Schema, stored: Stored
       and filter.matches(row))
 }
 
-// Fails with :conflict if the winner changed any of the rows.
+// Fails with :conflict if the winner changed any of the rows, or may have dropped one.
 pub fn Footprint.check(edit self, folder: Path, schema: Schema, winner: Manifest) {
   // A winner passes only if it added and deleted none of the rows that the job read or replaces.
   claim every stored: Stored {
@@ -62,9 +62,26 @@ pub fn Footprint.check(edit self, folder: Path, schema: Schema, winner: Manifest
       and every file in winner.change.rewritten { @moved_files.has(file.name) }
   }
 
+  // A drop is refused just when the job moves that file, or its filters can't skip it.
+  spec is_drop = winner.change.action is :drop
+  claim if is_drop {
+    if took_rows or not row_files.to_read(winner.change.removed, @filter).is_empty() {
+      fails Problem.conflict(_)
+    } else {
+      succeeds
+    }
+  }
+
+  // So whichever rows of its group the file held, a job that passes read and replaces none of them.
+  claim if is_drop and succeeds {
+    every file in winner.change.removed {
+      every row: Row { not (file.group.has(row) and @has(row)) }
+    }
+  }
+
   // There's no other reason for a conflict.
   claim every stored: Stored {
-    if fails Problem.conflict(_) and stored.is_on_disk() {
+    if not is_drop and fails Problem.conflict(_) and stored.is_on_disk() {
       (took_rows and winner.change.deleted is not none) or any row: Row {
         @has(row) and changes_row(winner.change, row, schema, stored)
       }
@@ -77,6 +94,14 @@ pub fn Footprint.check(edit self, folder: Path, schema: Schema, winner: Manifest
   if has_match(folder, winner.change.inserted, @filter) { fail conflict(winner, "added") }
 
   took_moved_file = winner.change.removed.any(file => @moved_files.has(file.name))
+  if winner.change.action is :drop {
+    if took_moved_file or not row_files.to_read(winner.change.removed, @filter).is_empty() {
+      fail conflict(winner, "may have dropped")
+    }
+
+    return
+  }
+
   if winner.change.deleted is none {
     // Another tidy changes no rows, but later winners will find this job's in its new files.
     if took_moved_file { @moved_files.add_all(names_of(winner.change.rewritten)) }

@@ -937,3 +937,59 @@ test "a drop has a conflict if a winner took its file out of the table" with sce
     expect tool("latest") == "4\n" and not has_draft()
   })
 }
+
+test "a job that a drop beat is refused, unless each of its filters skips the file" with scenarios {
+  with_table(() => {
+    contents = damage_file(january_file(), :altered)
+    _ = tool("drop {january_file()}")
+    if each(true, false) { write_file("t/rows/{january_file()}", contents) }
+
+    // The file never had a row of Zed's, but nobody can know that.
+    (zed, later) = (`--read "who = 'zed'"`, "--read 'day >= 2027-02-01' --read 'day is null'")
+    job = each("append", "set-rule id", "delete day=2027-02-01", "overwrite day=2027-03-01")
+    (row, stored) = ("5,cy,2027-03-01\n", stored_row_files())
+    for reads in [zed, "{zed} {later}", "{later} {zed}"] {
+      expect refusal("{job} --base 2 {reads}", row) == conflict_with(3, "may have dropped")
+    }
+
+    expect stored_row_files() == stored
+    expect tool("{job} --base 2 {later}", row) == "committed manifest 4\n"
+    expect tool("append january.csv --base 2") == "committed manifest 5\n"
+  })
+}
+
+test "a job that needs a dropped file has a conflict, unless it meets the damage first"
+    with scenarios {
+  job = each("delete id=2", "delete id=3", "overwrite id=8 january.csv", "tidy")
+  with_untidy_table(() => {
+    name = january_file()
+    loser = start_stalled(job)
+    _ = damage_file(name, :altered)
+    _ = tool("drop {name}")
+    expect loser.wait_for_exit(1h) == 3
+    expect refusal("{job} --base 3") == "1 row file {name} doesn't match its checksum"
+    expect table_state() == "4: 1 3 4 in 3" and stored_row_files().size == 4
+    expect tool("tidy --base 3 --where day=2027-02-01") == "committed manifest 5\n"
+  })
+}
+
+test "a tidy commits after a drop of a file that it wasn't moving" with scenarios {
+  with_table(() => {
+    _ = tool("append", "4,bo,2027-02-04\n")
+    _ = damage_file(january_file(), :missing)
+    _ = tool("drop {january_file()}")
+    expect tool("tidy --base 3") == "committed manifest 5\n"
+    expect table_state() == "5: 3 4 in 1"
+  })
+}
+
+test "a tidy is refused if its rows were dropped after another tidy moved them" with scenarios {
+  with_untidy_table(() => {
+    _ = tool("tidy")
+    merged = listed_files(4)[0].name
+    _ = damage_file(merged, :missing)
+    _ = tool("drop {merged}")
+    expect refusal("tidy --base 3") == conflict_with(5, "may have dropped")
+    expect table_state() == "5: 3 4 in 1"
+  })
+}
