@@ -353,9 +353,10 @@ fn create_random_table(edit rng: Rng) -> Int {
 
 fn try_random_job(edit rng: Rng, edit versions: List<Version>, full_size: Int) {
   base = versions.size - rng.below(min(versions.size, 4))
-  match rng.below(6) {
+  match rng.below(7) {
     0 => set_random_rule(edit rng, edit versions, base)
     1 => try_tidy(edit versions, base, Tidying { full_size, regroups: rng.below(2) == 0 })
+    2 => drop_random_file(edit rng, edit versions)
     else => try_random_write(edit rng, edit versions, base)
   }
 
@@ -371,11 +372,36 @@ fn set_random_rule(edit rng: Rng, edit versions: List<Version>, base: Int) {
   expect tool("set-rule '{rule}' --base {base}") == "committed manifest {versions.size}\n"
 }
 
+// The file is restored afterward, so earlier manifests have to read as before.
+fn drop_random_file(edit rng: Rng, edit versions: List<Version>) {
+  files = listed_files(versions.size)
+  file = rng.choice(files) else return
+  expect refusal("drop {file.name}").starts_with("2 row file {file.name} is sound")
+
+  contents = damage_file(file.name, Damage.all[rng.below(Damage.all.size)])
+  expect tool("drop {file.name}") == "committed manifest {versions.size + 1}\n"
+  write_file("t/rows/{file.name}", contents)
+
+  next = versions[versions.size - 1].without(file, left: scanned_lines(""))
+  expect next.deleted.size == file.row_count
+  versions.push(next)
+  expect listed_files(versions.size) == missing_from([file], files)
+}
+
 fn scanned_lines(arguments: Str) -> List<Text> {
   tool("scan {arguments}").lines()[1..].map(line => Text(line)).sorted()
 }
 
-// An append, a delete or an overwrite is refused exactly when a winner touched rows that it needs.
+// Whether the winner touched rows that a job needs, or dropped a file that it would have read.
+fn is_conflict(versions: [Version], winner: Int, needed: [Condition]) -> Bool {
+  if versions[winner - 1].touches(needed) { return true }
+  file = versions[winner - 1].dropped else return false
+  needed.any(condition => {
+    tool("files --at {winner - 1} --where \"{condition.sql()}\"").contains(file.name)
+  })
+}
+
+// An append, a delete or an overwrite is refused exactly when a winner is a conflict.
 fn try_random_write(edit rng: Rng, edit versions: List<Version>, base: Int) {
   var command = "append", added = random_rows(edit rng), deleting: Condition? = none
   var needed = List<Condition>()
@@ -396,8 +422,9 @@ fn try_random_write(edit rng: Rng, edit versions: List<Version>, base: Int) {
   command += " --base {base}"
   input = sorted_lines(added).join("\n")
   next = versions[versions.size - 1].next(added, deleting)
-  if versions[base..].find_where(winner => winner.touches(needed)) is some(at) {
-    expect refusal(command, input).starts_with("3 conflict: manifest {base + at + 1} ")
+  winners = List.filled_by(versions.size - base, at => base + at + 1)
+  if winners.first_where(number => is_conflict(versions, number, needed)) is some(winner) {
+    expect refusal(command, input).starts_with("3 conflict: manifest {winner} ")
   } else if next.added.is_empty() and next.deleted.is_empty() {
     expect tool(command, input) == "nothing to change in manifest {versions.size}\n"
   } else {
@@ -416,7 +443,8 @@ fn try_tidy(edit versions: List<Version>, base: Int, tidying: Tidying) {
     before = replace(edit files, listed_files(winner))
     if not missing_from(files, before).any(file => followed.has(file)) { continue }
     if not versions[winner - 1].deleted.is_empty() {
-      expect refusal(command) == conflict_with(winner, "deleted")
+      verb = if versions[winner - 1].dropped is none { "deleted" } else { "may have dropped" }
+      expect refusal(command) == conflict_with(winner, verb)
       return
     }
 
@@ -991,5 +1019,21 @@ test "a tidy is refused if its rows were dropped after another tidy moved them" 
     _ = tool("drop {merged}")
     expect refusal("tidy --base 3") == conflict_with(5, "may have dropped")
     expect table_state() == "5: 3 4 in 1"
+  })
+}
+
+test "a drop and another command at once act as if one ran after the other" with scenarios {
+  with_untidy_table(() => {
+    _ = damage_file(january_file(), :missing)
+    drop = "t drop {january_file()}"
+    other = each(
+      drop,
+      "t append january.csv --base 3 --read id=2",
+      "t delete day=2027-02-01",
+      "t tidy --where day=2027-02-01",
+    )
+
+    (first, second) = each((drop, other), (other, drop))
+    check_concurrent(first, second, reads: state_reads(), busy: ["has taken row file"])
   })
 }

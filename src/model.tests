@@ -108,6 +108,7 @@ pub data Version {
   rows: List<ModelRow> = [],
   added: List<ModelRow> = [],
   deleted: List<ModelRow> = [],
+  dropped: ListedFile? = none,
   rule: Text = "",
 }
 
@@ -116,17 +117,33 @@ pub fn Version.next(self, added: [ModelRow] = [], deleting: Condition? = none) -
   Version { rows: @rows.filter(row => not deleted.has(row)) + added, added, deleted, rule: @rule }
 }
 
+// The model can't tell which rows a file held, so it's told the lines that are left without it.
+pub fn Version.without(self, file: ListedFile, take left: List<Text>) -> Version {
+  var next = Version { dropped: file, rule: @rule }
+  for row in @rows {
+    if left.find(sorted_lines([row])[0]) is some(at) {
+      _ = left.remove(at)
+      next.rows.push(row)
+    } else {
+      next.deleted.push(row)
+    }
+  }
+
+  next
+}
+
 pub fn Version.touches(self, conditions: [Condition]) -> Bool {
   (@added + @deleted).any(row => conditions.any(condition => condition.selects(row)))
 }
 
 // A line of the `files` command's output.
-pub data ListedFile { name: Text, size: Int, group: Text }
+pub data ListedFile { name: Text, row_count: Int, size: Int, group: Text }
 
 pub fn ListedFile.parse(line: Str) -> ListedFile {
   cells = line.split(',').list()
+  row_count = cells[1].to_int() else panic("that's a number")
   size = cells[2].to_int() else panic("that's a number")
-  ListedFile { name: cells[0], size, group: cells[3..].join(",").replace(`"`, "") }
+  ListedFile { name: cells[0], row_count, size, group: cells[3..].join(",").replace(`"`, "") }
 }
 
 // No two of `rules` have the same first term.

@@ -39,3 +39,10 @@ table set-rule 'bucket(who, 32)'
 table tidy --regroup
 expect_rows "who in ('customer7', 'customer8')" '$2 == "customer8"'
 expect_rows true '$2 != "customer7"'
+
+# A drop takes just as many rows as its file had.
+table files | sed -n 2p > lost
+IFS=, read -r name lost_rows _ < lost
+rm "t/rows/$name"
+table drop "$name"
+[ "$(table scan | wc -l)" -eq $(($(wc -l < found) - lost_rows)) ]
