@@ -40,8 +40,7 @@ may be given only once, except `--read`.
 ## When jobs race
 
 A job writes its files in `rows/`, and then claims the next number in `manifests/` by a hard link,
-which can't replace anything. NFS and most local disks have those. On a disk that doesn't, such as
-FAT or some shared folders, a table can be read, but a commit is refused with exit code 1.
+which can't replace anything. NFS and most local disks have those.
 If other commits got there first, the job tries again by itself, unless one of them added or
 deleted a row that it read or replaces. A job that computes its rows from the table says which
 manifest it worked from, and what it read there:
@@ -85,6 +84,16 @@ every filter that it read or replaces skips that file, as `files --where` would.
 it was moving that file's rows. A job that meets the damage first exits with 1. A drop that loses a
 race tries again, unless a winner took its file out of the table, which is a conflict.
 
+## Limits
+
+- An overwrite refuses rows outside its filter, with exit code 2.
+- A job has to declare what it read, by `--base` and `--read`. Nothing checks a read that it leaves
+  out, though the rows that it replaces always count.
+- On a disk without hard links, such as FAT or some shared folders, a table can be read, but a
+  commit is refused with exit code 1.
+- Removing the newest manifests by hand isn't noticed. The table just looks older, and their numbers
+  are used again.
+
 ## What's proved and what's tested
 
 The proofs are about one command at a time. They suppose that a file gives back the bytes that were
@@ -101,7 +110,10 @@ is proved by itself. That the steps add up over a whole history of jobs is only 
 | A tidy's new files have each row as often as those that they replace, and it commits nothing else. | Which files it chooses. |
 | A delete or an overwrite replaces every file that it's given which has a matching row, and the copies have just the other rows, each as often. | That it's given the table's files, and still has every match after a winner has moved other rows. |
 | A job doesn't claim a number, or say that there's nothing to change, until every commit since its `--base` has passed the conflict check, for each `--read` and for the filter that it replaces. | Parsing the command line. Nothing can check that a job declared all that it read. |
-| That check refuses a winner if it added or deleted a row that matches those filters, or deleted from a file that a tidy is moving, and for no other conflict. | Telling it which files a tidy is moving, and that a job with no conflict goes on to commit. |
+| That check refuses a winner if it added or deleted a row that matches those filters, or deleted from a file that a tidy is moving. Only a drop can be a conflict for another reason. | Telling it which files a tidy is moving, and that a job with no conflict goes on to commit. |
+| It refuses a drop just when those filters can't skip the file, or a tidy is moving it. So it passes one only if no row that the file's group could hold matches them. | The same. |
+| A drop commits only the removal of the one file that was named, and only after finding it missing, or of the wrong size or checksum. | Its exit codes, and that it commits at all. |
+| A job with `--rows N` commits only if the row counts of the files that it adds come to N. | Reading CSV, noticing a cut in the last line, and that whole input is accepted. |
 | The files that a job's manifest removes are still in the table after the last winner. | That only one job can win each number. |
 | A commit changes just the files and the rule that it names, and its checkpoint is that result. If its new files have new names, no file is listed twice, and the table gains and loses just those files' rows. | That the names are new, which rests on random job ids and on creating files exclusively. |
 | Before a job claims a number, it reads the manifest before that one again, and stops unless the expected job wrote it. | That it expects the right job, and so notices a table that was replaced while it ran. |
@@ -119,12 +131,14 @@ Checked at run time:
 
 Tested:
 - Random histories of jobs, many from old manifests and some past two checkpoints, give the rows and
-  conflicts of a plain model. From the listed files, the model also says just when a tidy is
-  refused, and which files it replaces.
+  conflicts of a plain model. From the listed files, the model also says just when a drop is a
+  conflict, when a tidy is refused, and which files it replaces.
 - Jobs race in simulation and as real processes on a local disk. No network disk has been tried.
 - A job commits all or nothing through a simulated kill, power cut or disk failure at each step,
   both alone and as it retries after losing a number. Retries are also tried on a simulated disk
-  that has hard links but no exclusive rename.
+  that has hard links but no exclusive rename. A drop's retries are only tried without faults.
 - A job that meets a damaged row file or a damaged winner commits nothing. Nor does one whose new
   files were removed, whose table was replaced, or whose disk has no hard links.
+- With `--rows`, input that's cut at any byte is refused, and leaves no files.
+- Every command refuses a second value for an option other than `--read`.
 - Lists of 15,000 values take seconds on a million rows in 10,000 files.

@@ -57,6 +57,8 @@ pub fn Transaction.depend_on(edit self, take filter: Filter) { @footprint.add_ro
 
 // Whether the job depends on every row that matches the filter with this text.
 pub spec fn Transaction.depends_on(self, text: Str) -> Bool {
+  opaque
+
   filter_syntax.try_parse(text, @snapshot.schema) is some(filter) and every row: Row {
     if filter.matches(row) { @footprint.has(row) }
   }

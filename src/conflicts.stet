@@ -62,9 +62,9 @@ pub fn Footprint.check(edit self, folder: Path, schema: Schema, winner: Manifest
       and every file in winner.change.rewritten { @moved_files.has(file.name) }
   }
 
-  // A drop is refused just when the job moves that file, or its filters can't skip it.
+  // A drop, which adds no file, is refused just when the job moves its file or can't skip it.
   spec is_drop = winner.change.action is :drop
-  claim if is_drop {
+  claim if is_drop and winner.change.inserted.is_empty() {
     if took_rows or not row_files.to_read(winner.change.removed, @filter).is_empty() {
       fails Problem.conflict(_)
     } else {

@@ -32,6 +32,17 @@ pub fn delete(edit transaction: Transaction, target: Target) -> Outcome {
 
 // Takes a missing or damaged file out of the table, with all of its rows.
 pub fn drop(edit transaction: Transaction, name: Str) -> Outcome {
+  claim before history.try_claim(_, manifest) { manifest.change.only_drops(name) }
+
+  // It only takes out a file that it found lost, and never goes on after finding one sound.
+  claim before history.try_claim(_, manifest) {
+    any RowFile.is_lost(file, folder) returned true {
+      manifest.change.removed == [file] and folder == old transaction.folder
+    }
+  }
+
+  claim before history.try_claim(_, _) { RowFile.is_lost never returned false }
+
   file = transaction.snapshot.files.first_where(listed => listed.name == name)
     else fail Problem.invalid("manifest {transaction.snapshot.number} has no row file {name}")
 
@@ -57,6 +68,10 @@ pub fn set_rule(edit transaction: Transaction, rule: Rule) -> Outcome {
 }
 
 fn write_input(edit transaction: Transaction, input: Input, allowed: Filter) -> List<RowFile> {
+  claim if succeeds and input.expected_rows is some(count) {
+    result.sum(file => file.row_count) == count
+  }
+
   var batch = Batch.new(transaction.snapshot.rule)
   needs_ending = input.expected_rows is not none
   csv_rows.each_row(input.file, transaction.snapshot.schema, needs_ending, (row, line) => {

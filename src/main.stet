@@ -86,6 +86,14 @@ spec fn chosen_base(command: Command) -> Positive? {
   }
 }
 
+spec fn expected_rows(command: Command) -> Size? {
+  if command is :append(_, _, expected) | :overwrite(_, _, _, expected) {
+    expected.rows
+  } else {
+    none
+  }
+}
+
 fn run(arguments: Options) {
   // A job is checked from its --base, for each --read and for the rows that it replaces.
   claim before Transaction.commit(job, _) {
@@ -99,6 +107,18 @@ fn run(arguments: Options) {
   // The text that other jobs will check is that of the filter which chooses the rows.
   claim before jobs.replace_rows(job, target, _) {
     filter_syntax.try_parse(target.text, job.snapshot.schema) == target.filter
+  }
+
+  // A job with --rows adds just that many, or commits nothing.
+  claim before history.try_claim(_, manifest) {
+    if expected_rows(arguments.command) is some(count) {
+      manifest.change.inserted.sum(file => file.row_count) == count
+    }
+  }
+
+  // A drop takes out just the file that it names.
+  claim before history.try_claim(_, manifest) {
+    if arguments.command is :drop(name, _) { manifest.change.only_drops(name) }
   }
 
   folder = arguments.folder.path()

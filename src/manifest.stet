@@ -48,6 +48,15 @@ spec fn without(files: [RowFile], removed: [RowFile]) -> [RowFile] {
   files.filter(file => not lists(removed, file.name))
 }
 
+pub spec fn Change.only_drops(self, name: Str) -> Bool {
+  @removed is [file]
+    and file.name == name
+    and @action is :drop
+    and @inserted.is_empty()
+    and @rewritten.is_empty()
+    and @new_rule is none
+}
+
 // Returns none if the change deletes nothing, or if its filter can't be read.
 pub fn Change.deleted_filter(self, schema: Schema) -> Filter? {
   filter_syntax.try_parse(try @deleted, schema)

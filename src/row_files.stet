@@ -55,6 +55,12 @@ fn RowFile.read(self, folder: Path) -> List<u8> {
 
 // Whether the file is missing or damaged. Fails if it can't be read for any other reason.
 pub fn RowFile.is_lost(self, folder: Path) -> Bool {
+  claim before io.read(path, _) { path == path_of(folder, @name) }
+  claim (succeeds and result)
+    == (io.read failed io.Error { reason: :missing, .. } or any io.read(_, _) returned contents {
+      contents.size != @size or crc.crc32c(0, contents) != @checksum
+    })
+
   _ = @read(folder) catch e {
     if e is Problem.damaged(_) | io.Error { reason: :missing, .. } { return true }
     fail e
