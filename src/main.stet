@@ -190,9 +190,7 @@ fn depend_on_reads(edit job: Transaction, reads: [Text]) {
     every text in reads { job.depends_on(text) }
   }
 
-  for at, text in reads {
-    invariant every earlier in reads[..at] { job.depends_on(earlier) }
-
+  for text in reads {
     job.depend_on(parse_filter("--read", text, job.snapshot.schema))
   }
 }
