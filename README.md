@@ -111,7 +111,7 @@ is proved by itself. That the steps add up over a whole history of jobs is only 
 | A delete or an overwrite replaces every file that it's given which has a matching row, and the copies have just the other rows, each as often. | That it's given the table's files, and still has every match after a winner has moved other rows. |
 | A job doesn't claim a number, or say that there's nothing to change, until every commit since its `--base` has passed the conflict check, for each `--read` and for the filter that it replaces. | Parsing the command line. Nothing can check that a job declared all that it read. |
 | That check refuses a winner if it added or deleted a row that matches those filters, or deleted from a file that a tidy is moving. Only a drop can be a conflict for another reason. | Telling it which files a tidy is moving, and that a job with no conflict goes on to commit. |
-| It refuses a drop just when those filters can't skip the file, or a tidy is moving it. So it passes one only if no row that the file's group could hold matches them. | The same. |
+| A winning drop is a conflict just when the job's filters can't skip that file, or the job is a tidy that's moving it. So a job passes only if no row that the file's group could hold matches its filters. | Telling the check which files a tidy is moving, and that it skips just what `files --where` would. |
 | A drop commits only the removal of the one file that was named, and only after finding it missing, or of the wrong size or checksum. | Its exit codes, and that it commits at all. |
 | A job with `--rows N` commits only if the row counts of the files that it adds come to N. | Reading CSV, noticing a cut in the last line, and that whole input is accepted. |
 | The files that a job's manifest removes are still in the table after the last winner. | That only one job can win each number. |
