@@ -1,10 +1,14 @@
 # Notes
 
 ## Open questions
-- **Should old files ever be deleted?** The spec lets readers choose any manifest, so nothing that
-  was committed is deleted. Nor are the files of a job that was killed, since they look just like
-  those of a job that's still running. No reader sees them. Only clear them away when no job is
-  running: a job checks that its files are there when it syncs them, but not after that.
+- **Does every move of the cutoff stop a running job?** The ticket's "or the cutoff moved while it
+  ran" could be read so. But it wants no job stopped, so a job only has a conflict if the cutoff
+  moves past its base.
+- **Does a drop count as a job that replaces rows?** Here it doesn't, since it has no `--base` and
+  reads no rows. It still has a conflict if a winner took its file out of the table.
+- **Should a damaged manifest make earlier ones unreadable?** It may have been an `expire`. But they
+  could be read before, and may be all that's left, so a reader warns and goes by the manifests
+  that it can read. A sweep never guesses.
 
 ## Rules that must always hold
 1. Skipping files never hides a row that matches my filter, whichever rule grouped them.
@@ -12,11 +16,15 @@
 3. If a commit that beat my job changed rows that it read or replaced, my job commits nothing.
 4. Once I'm told that my job committed, no other job, crash or power cut loses that commit.
 5. Readers see all of a job's change or none of it.
-6. A manifest gives the same rows whenever I read it. If its files are damaged, I'm told so.
+6. A manifest gives the same rows whenever I read it, or I'm told that it's damaged or expired. A
+   pinned one never expires, nor does the latest.
 7. Changing the grouping rule rewrites no row file.
 8. A job that I gave `--rows N` adds exactly N rows, or commits nothing.
 9. A drop takes out only the one file that I named, and never a file that it found sound.
 10. If a drop may have taken rows that my job read or replaces, my job commits nothing.
+11. A sweep never removes a file that an unexpired manifest lists, or that a later commit will list,
+    whatever the races, clocks, kills or power cuts.
+12. If only expired manifests list a row file, it's gone after my next successful sweep.
 
 ## Other rules
 - A table's columns never change. Any cell may be null, rows may repeat, and a scan's order isn't
@@ -62,3 +70,23 @@
 - A command syncs the list of manifests before it reads one, for rule 6. If the disk fails that sync,
   it warns and reads on.
 - A job that has committed exits with 0, even if it can't print that it did.
+- A manifest's number is at least 1, so `expire --before 0` exits with 2, as `--at 0` does.
+- `expire --days` works out its N once, when it starts. It goes through the manifests in order from
+  the first, and one that's dated in the future counts as recent.
+- An `expire` that loses to one that went as far has nothing to change.
+- A job reads or replaces rows if it's an overwrite, a delete or a tidy, or has a `--read`. If its
+  base is before the cutoff, it has a conflict even if it had nothing to change. That's reported in
+  place of any other conflict or damage, but not of a wrong argument or input row.
+- A manifest before the cutoff can get another pin while it has one. Once it has none, it has
+  expired for good. `show` sorts pins by their names' bytes.
+- An `unpin` has a conflict if winners removed its pin, or gave the name to another manifest.
+- A sweep needs the unexpired manifests, and goes back through the expired ones until it has
+  accounted for every file. That's all the way if there's a leftover or a running job's file.
+- A `sweep` manifest names its leftovers, and any later sweep removes those that are still there,
+  with or without `--leftovers`.
+- A job that only loses its draft to a sweep tries again, as after any lost race.
+- The names that the program writes are `ID-N` in rows/ and `draft-ID-N` in manifests/, where ID is
+  a version 4 UUID in lower case, and N has no leading zero.
+- A sweep counts files by their sizes on the disk, and prints its count even if some couldn't be
+  removed. Sweeps that overlap may both count a file.
+- A sweep removes nothing if it can't sync the list of manifests.
