@@ -3,7 +3,7 @@
 import file_details
 import io
 import uuid { Uuid }
-import ./manifest { Change, Manifest, Snapshot }
+import ./manifest { Change, Manifest, Snapshot, last_checkpoint }
 import ./problem { Problem }
 import ./rule { Positive }
 
@@ -122,9 +122,7 @@ pub fn load(folder: Path, chosen: Positive?) -> Loaded {
     if manifest.number == wanted { job_id = manifest.job.id }
     if take manifest.checkpoint is some(checkpoint) {
       var snapshot = checkpoint
-      if snapshot.number != manifest.number {
-        fail Problem.damaged("manifest {manifest.number} has another's checkpoint")
-      }
+      if snapshot.number != manifest.number { fail misplaced_checkpoint(manifest.number) }
 
       for at, change in reverse later {
         invariant snapshot.number == wanted - at
@@ -139,6 +137,37 @@ pub fn load(folder: Path, chosen: Positive?) -> Loaded {
   }
 
   fail Problem.damaged("manifest 1 doesn't describe a table")
+}
+
+fn misplaced_checkpoint(number: Int) -> Problem {
+  :damaged("manifest {number} has another's checkpoint")
+}
+
+// Moves the snapshot forward to this manifest, by way of the last checkpoint if that's nearer.
+// After a failure, it's as far as it got.
+pub fn advance(folder: Path, edit snapshot: Snapshot, wanted: Positive) {
+  start = last_checkpoint(wanted)
+  if start > snapshot.number and read_manifest(folder, start).checkpoint is some(checkpoint) {
+    if checkpoint.number != start { fail misplaced_checkpoint(start) }
+    snapshot = checkpoint
+  }
+
+  while snapshot.number < wanted {
+    snapshot.apply(read_manifest(folder, snapshot.number + 1).change)
+  }
+}
+
+// Fails if the snapshot's manifest has expired by now. A later manifest that can't be read only
+// gets a warning, since the earlier ones may be all that's left of the table.
+pub fn refuse_expired(folder: Path, snapshot: Snapshot) {
+  var newest = copy snapshot
+  advance(folder, edit newest, latest_listed(folder)) catch _ {
+    Log.line("warning: the commits after manifest {newest.number} can't be checked for expiry")
+  }
+
+  if newest.retention.has_expired(snapshot.number) {
+    fail Problem.invalid("manifest {snapshot.number} has expired")
+  }
 }
 
 // Whether these are the changes up to the snapshot with this number, newest first.

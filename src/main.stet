@@ -17,6 +17,7 @@ import ./row_files
 import ./rule { Positive, Rule }
 import ./schema { Schema }
 import ./tidy
+import ./upkeep
 
 // Nothing that's on the disk is ever opened for writing again. Nor is anything renamed, since on
 // some disks even `io.rename_new` can replace a file.
@@ -71,7 +72,7 @@ spec fn needed_filters(command: Command) -> [Text] {
   match command {
     :append(_, write, _) | :set_rule(_, write) => write.reads
     :overwrite(text, _, write, _) | :delete(text, write) => write.reads + [text]
-    :create(_, _) | :drop(_, _) | :tidy(_) => []
+    :create(_, _) | :drop(_, _) | :tidy(_) | :expire(_) => []
     :scan(_) | :explain(_) | :files(_) | :show | :log | :latest => []
   }
 }
@@ -81,8 +82,8 @@ spec fn chosen_base(command: Command) -> Positive? {
     :append(_, write, _) | :set_rule(_, write) | :overwrite(_, _, write, _) | :delete(_, write) =>
       write.base
     :tidy(how) => how.base
-    :create(_, _) | :drop(_, _) | :scan(_) | :explain(_) | :files(_) | :show | :log | :latest =>
-      none
+    :create(_, _) | :drop(_, _) | :expire(_) => none
+    :scan(_) | :explain(_) | :files(_) | :show | :log | :latest => none
   }
 }
 
@@ -134,11 +135,8 @@ fn run(arguments: Options) {
     :delete(text, write) => run_job(folder, write, (edit job) => {
       jobs.delete(edit job, parse_target(text, job.snapshot.schema))
     })
-    :drop(name, how) => run_job(
-      folder,
-      Write { label: how.label, base: none, reads: [] },
-      (edit job) => jobs.drop(edit job, name),
-    )
+    :drop(name, how) =>
+      run_job(folder, on_latest(how.label), (edit job) => jobs.drop(edit job, name))
     :tidy(how) => run_job(
       folder,
       Write { label: how.label, base: how.base, reads: [] },
@@ -149,6 +147,8 @@ fn run(arguments: Options) {
     :set_rule(text, write) => run_job(folder, write, (edit job) => {
       jobs.set_rule(edit job, parse_rule(text, job.snapshot.schema))
     })
+    :expire(how) =>
+      run_job(folder, on_latest(how.label), (edit job) => { upkeep.expire(edit job, how.before) })
     :scan(query) => {
       (snapshot, filter) = open_query(folder, query)
       reports.print_rows(folder, snapshot, filter)
@@ -175,6 +175,8 @@ fn create_table(folder: Path, columns: Str, create: Create) {
   reports.print_outcome(:committed(1))
 }
 
+fn on_latest(label: Str) -> Write { Write { label, base: none, reads: [] } }
+
 fn run_job<E>(folder: Path, write: Write, work: fn(edit Transaction) -> Outcome fails E | Problem) {
   base = history.load(folder, write.base)
   outcome = commit.run(folder, base, write.label, (edit job) => {
@@ -197,6 +199,7 @@ fn depend_on_reads(edit job: Transaction, reads: [Text]) {
 
 fn open_query(folder: Path, query: Read) -> (Snapshot, Filter) {
   snapshot = history.load(folder, query.at).snapshot
+  if query.at is not none { history.refuse_expired(folder, snapshot) }
   filter = parse_filter("--where", query.filter, snapshot.schema)
   (snapshot, filter)
 }

@@ -1037,3 +1037,86 @@ test "a drop and another command at once act as if one ran after the other" with
     check_concurrent(first, second, reads: state_reads(), busy: ["has taken row file"])
   })
 }
+
+// Starts at manifest 4. Row 1 is only in manifests 2 and 3, and row 8 only in 3 and 4.
+fn with_history(scene: fn()) {
+  with_table(() => {
+    _ = tool("append january.csv")
+    _ = tool("delete id=1")
+    scene()
+  })
+}
+
+fn expired(number: Int) -> Text { "2 manifest {number} has expired" }
+
+// What `show` prints after the table's size.
+fn retention_lines() -> List<Text> { tool("show").lines()[5..].map(line => Text(line)) }
+
+test "expire only moves the cutoff up, and no further than the latest manifest" with scenarios {
+  with_history(() => {
+    stored = stored_row_files()
+    expect tool("expire --before 1") == "nothing to change in manifest 4\n"
+    expect refusal("expire --before 5") == "2 there's no manifest 5: the latest is 4"
+    expect retention_lines() == []
+
+    expect tool("expire --before 4 --label nightly") == "committed manifest 5\n"
+    expect tool("expire --before {each(3, 4)}") == "nothing to change in manifest 5\n"
+    expect retention_lines() == ["cutoff: 4"]
+    expect log_without_times()[4..] == [`4,delete,"",0,1`, "5,expire,nightly,0,0"]
+    expect ids() == "2 3 8" and stored_row_files() == stored
+  })
+}
+
+test "an expired manifest can't be read, though its files are still there" with scenarios {
+  reader = each("scan", "explain", "files")
+  with_history(() => {
+    before = tool("{reader} --at 3")
+    _ = tool("expire --before 3")
+    for number in 1..=2 { expect refusal("{reader} --at {number}") == expired(number) }
+    expect tool("{reader} --at 3") == before
+  })
+}
+
+// Adds cheap commits until this manifest is the latest.
+fn commit_up_to(number: Int) {
+  while tool("latest") != "{number}\n" { _ = tool("set-rule 'month(day)'") }
+}
+
+test "the cutoff outlasts a checkpoint" with scenarios {
+  with_history(() => {
+    commit_up_to(each(99, 100, 101))
+    _ = tool("expire --before 3")
+    commit_up_to(103)
+    expect refusal("scan --at 2") == expired(2) and ids("--at 3") == "1 2 3 8"
+    expect retention_lines() == ["cutoff: 3"]
+  })
+}
+
+test "a damaged manifest doesn't hide earlier ones, or bring back those known to have expired"
+    with scenarios {
+  with_history(() => {
+    _ = tool("expire --before 3")
+    commit_up_to(7)
+    if each(true, false) { write_file("t/manifests/0000000006", "") } else { remove_manifest(6) }
+    expect run_command("t scan --at 3 --where id=1") == CommandResult {
+      stdout: "{header}1,ann,2027-01-01\n",
+      stderr: "warning: the commits after manifest 5 can't be checked for expiry\n",
+    }
+
+    expect refusal("scan --at 2").starts_with("2 warning: ")
+  })
+}
+
+test "an expire that loses a race retries, unless the winner went as far" with scenarios {
+  (rival, outcome) = each(
+    ("append january.csv", "committed manifest 5"),
+    ("expire --before 2", "committed manifest 5"),
+    ("expire --before 3", "nothing to change in manifest 4"),
+  )
+
+  with_untidy_table(() => {
+    loser = start_losing("expire --before 3", rival)
+    expect loser.wait_for_exit(1h) == 0 and loser.stdout() == "{outcome}\n"
+    expect retention_lines() == ["cutoff: 3"]
+  })
+}

@@ -4,6 +4,7 @@ import json { Json }
 import uuid { Uuid }
 import ./filter { Filter }
 import ./filter_syntax
+import ./retention { Retention, Upkeep }
 import ./row_files { RowFile, are_distinct, lists, names_of, total_fingerprint, total_rows }
 import ./rule { Positive, Rule }
 import ./schema { Schema }
@@ -19,9 +20,10 @@ pub data Snapshot {
   rule: Rule,           // This groups new rows. Each file records its own.
   full_size: Positive,  // The size in bytes at which a row file is closed.
   files: List<RowFile>,
+  retention: Retention = Retention {},
 }
 
-pub type Action = create | append | overwrite | delete | tidy | set_rule | drop
+pub type Action = create | append | overwrite | delete | tidy | set_rule | drop | expire
 
 // What one commit does to the table.
 pub data Change {
@@ -31,10 +33,11 @@ pub data Change {
   deleted: Text? = none,          // A filter for the rows of `removed` that leave the table.
   rewritten: List<RowFile> = [],  // Files that hold the other rows of `removed`.
   new_rule: Rule? = none,
+  upkeep: Upkeep? = none,
 }
 
 pub fn Change.is_empty(self) -> Bool {
-  @inserted.is_empty() and @removed.is_empty() and @new_rule is none
+  @inserted.is_empty() and @removed.is_empty() and @new_rule is none and @upkeep is none
 }
 
 pub fn Change.new_files(self) -> List<RowFile> { @rewritten + @inserted }
@@ -55,6 +58,7 @@ pub spec fn Change.only_drops(self, name: Str) -> Bool {
     and @inserted.is_empty()
     and @rewritten.is_empty()
     and @new_rule is none
+    and @upkeep is none
 }
 
 // Returns none if the change deletes nothing, or if its filter can't be read.
@@ -89,6 +93,9 @@ Manifest is Json { is_saved = true }
 
 const checkpoint_interval = 100
 
+// The number of the last manifest up to this one that has a checkpoint.
+pub fn last_checkpoint(number: Positive) -> Int { number - (number - 1) % checkpoint_interval }
+
 pub fn Manifest.first(take empty: Snapshot, take job: Job, time: Moment) -> Manifest {
   require empty.number == 1
 
@@ -101,6 +108,7 @@ pub spec fn Manifest.can_follow(self, previous: Snapshot) -> Bool {
   @number == previous.number + 1
     and @change.removed.all_distinct(file => file.name)
     and (every gone in @change.removed { lists(previous.files, gone.name) })
+    and previous.allows(@change.upkeep)
     and (@checkpoint is not some(next) or next.follows(previous, @change))
 }
 
@@ -115,6 +123,7 @@ pub fn Manifest.after(
 
   require are_distinct(change.removed)
   proved require every gone in change.removed { lists(previous.files, gone.name) }
+  proved require previous.allows(change.upkeep)
 
   claim result.change == change and result.can_follow(previous)
 
@@ -128,9 +137,15 @@ pub fn Manifest.after(
   Manifest { number: previous.number + 1, job, time, change, checkpoint }
 }
 
-// A change is out of date once another has removed one of the files that it replaces.
+// A change is out of date once another has removed one of the files that it replaces, or has ruled
+// out its upkeep.
 pub fn Snapshot.can_apply(self, change: Change) -> Bool {
-  change.removed.is_empty() or names_of(@files).has_all(names_of(change.removed))
+  @allows(change.upkeep)
+    and (change.removed.is_empty() or names_of(@files).has_all(names_of(change.removed)))
+}
+
+pub fn Snapshot.allows(self, upkeep: Upkeep?) -> Bool {
+  upkeep is not some(step) or @retention.allows(step, @number)
 }
 
 // Whether a table's snapshots, in order from the first, include this one.
@@ -143,8 +158,13 @@ pub spec fn Snapshot.follows(self, previous: Snapshot, change: Change) -> Bool {
   @number == previous.number + 1
     and @files == change.applied_to(previous.files)
     and @rule == (change.new_rule else previous.rule)
+    and @retention == previous.retention_after(change)
     and @schema == previous.schema
     and @full_size == previous.full_size
+}
+
+spec fn Snapshot.retention_after(self, change: Change) -> Retention {
+  if change.upkeep is some(upkeep) { @retention.after(upkeep) } else { @retention }
 }
 
 // Moves on to the next manifest's snapshot.
@@ -166,6 +186,7 @@ pub fn Snapshot.apply(edit self, change: Change) {
 
   @files.append(change.new_files())
   if change.new_rule is some(rule) { @rule = rule }
+  if change.upkeep is some(upkeep) { @retention = @retention.after(upkeep) }
   @number += 1
 }
 

@@ -14,6 +14,7 @@ pub type Command =
   | drop(file: Text, Drop)  // give up a missing or damaged row file, named as `files` prints it
   | tidy(Tidy)  // merge each group's small files
   | set_rule(rule: Text, Write)  // change how new rows are grouped
+  | expire(Expire)  // give up the manifests before a cutoff
   | scan(Read)  // print rows as CSV
   | explain(Read)  // print a filter's translation for each rule, and how many files it skips
   | files(Read)  // list the files that a scan would read, as CSV
@@ -47,6 +48,11 @@ pub data Tidy {
   base: Positive?,        // the manifest to start from, if not the latest
 }
 
+pub data Expire {
+  before: Positive,  // the first manifest to keep
+  label: Text = "",  // a name for this job in the log
+}
+
 pub data Read {
   at: Positive?,          // read this manifest, and not the latest
   filter: Text = "true",  // such as "day >= 2027-01-01 and who in ('ann', 'bo')"
@@ -58,4 +64,5 @@ pub Write is cli.Cli { reads as "--read FILTER" }
 pub Expected is cli.Cli
 pub Drop is cli.Cli
 pub Tidy is cli.Cli { filter as "--where FILTER" }
+pub Expire is cli.Cli
 pub Read is cli.Cli { filter as "--where FILTER" }

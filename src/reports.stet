@@ -101,6 +101,7 @@ pub fn print_summary(snapshot: Snapshot) {
     print("rule: {describe_rule(snapshot.rule, snapshot.schema)}\n")
     print("files: {snapshot.files.size}\n")
     print("rows: {total_rows(snapshot.files)}\n")
+    if snapshot.retention.cutoff > 1 { print("cutoff: {snapshot.retention.cutoff}\n") }
   })
 }
 

@@ -28,6 +28,7 @@ spec fn only_moves_rows(change: Change, stored: Stored) -> Bool {
   change.inserted.is_empty()
     and change.deleted is none
     and change.new_rule is none
+    and change.upkeep is none
     and stored.is_copy(change.rewritten, change.removed)
 }
 
