@@ -108,9 +108,7 @@ pub fn load(folder: Path, chosen: Positive?) -> Loaded {
 
   latest = latest_number(folder)
   wanted = chosen else latest
-  if wanted > latest {
-    fail Problem.invalid("there's no manifest {wanted}: the latest is {latest}")
-  }
+  refuse_future(wanted, latest)
 
   var later = List<Change>(), job_id = uuid.nil
   for earlier in reverse 0..wanted {
@@ -139,6 +137,14 @@ pub fn load(folder: Path, chosen: Positive?) -> Loaded {
   fail Problem.damaged("manifest 1 doesn't describe a table")
 }
 
+pub fn refuse_future(number: Int, latest: Int) {
+  if number > latest {
+    fail Problem.invalid("there's no manifest {number}: the latest is {latest}")
+  }
+}
+
+pub fn expired(number: Int) -> Problem { :invalid("manifest {number} has expired") }
+
 fn misplaced_checkpoint(number: Int) -> Problem {
   :damaged("manifest {number} has another's checkpoint")
 }
@@ -165,9 +171,7 @@ pub fn refuse_expired(folder: Path, snapshot: Snapshot) {
     Log.line("warning: the commits after manifest {newest.number} can't be checked for expiry")
   }
 
-  if newest.retention.has_expired(snapshot.number) {
-    fail Problem.invalid("manifest {snapshot.number} has expired")
-  }
+  if newest.retention.has_expired(snapshot.number) { fail expired(snapshot.number) }
 }
 
 // Whether these are the changes up to the snapshot with this number, newest first.

@@ -72,7 +72,7 @@ spec fn needed_filters(command: Command) -> [Text] {
   match command {
     :append(_, write, _) | :set_rule(_, write) => write.reads
     :overwrite(text, _, write, _) | :delete(text, write) => write.reads + [text]
-    :create(_, _) | :drop(_, _) | :tidy(_) | :expire(_) => []
+    :create(_, _) | :drop(_, _) | :tidy(_) | :expire(_) | :pin(_, _, _) | :unpin(_, _) => []
     :scan(_) | :explain(_) | :files(_) | :show | :log | :latest => []
   }
 }
@@ -82,7 +82,7 @@ spec fn chosen_base(command: Command) -> Positive? {
     :append(_, write, _) | :set_rule(_, write) | :overwrite(_, _, write, _) | :delete(_, write) =>
       write.base
     :tidy(how) => how.base
-    :create(_, _) | :drop(_, _) | :expire(_) => none
+    :create(_, _) | :drop(_, _) | :expire(_) | :pin(_, _, _) | :unpin(_, _) => none
     :scan(_) | :explain(_) | :files(_) | :show | :log | :latest => none
   }
 }
@@ -149,6 +149,10 @@ fn run(arguments: Options) {
     })
     :expire(how) =>
       run_job(folder, on_latest(how.label), (edit job) => { upkeep.expire(edit job, how.before) })
+    :pin(name, number, how) =>
+      run_job(folder, on_latest(how.label), (edit job) => { upkeep.pin(edit job, name, number) })
+    :unpin(name, how) =>
+      run_job(folder, on_latest(how.label), (edit job) => { upkeep.unpin(edit job, name) })
     :scan(query) => {
       (snapshot, filter) = open_query(folder, query)
       reports.print_rows(folder, snapshot, filter)

@@ -781,7 +781,7 @@ test "every command refuses a second value for an option" with scenarios {
     1 => (each("scan", "explain", "files"), each("--at 2", "--where true"))
     2 => ("tidy", each("--where true", "--label a", "--base 3"))
     3 => (each("append", "overwrite true"), "--rows 1")
-    4 => ("drop name", "--label a")
+    4 => (each("drop name", "expire --before 2", "pin a 2", "unpin a"), "--label a")
     else => (
       each("append", "overwrite true", "delete true", "set-rule id"),
       each("--label a", "--base 3"),
@@ -1082,13 +1082,13 @@ fn commit_up_to(number: Int) {
   while tool("latest") != "{number}\n" { _ = tool("set-rule 'month(day)'") }
 }
 
-test "the cutoff outlasts a checkpoint" with scenarios {
+test "the cutoff and the pins outlast a checkpoint" with scenarios {
   with_history(() => {
-    commit_up_to(each(99, 100, 101))
-    _ = tool("expire --before 3")
-    commit_up_to(103)
+    commit_up_to(each(98..=101))
+    for command in ["pin first 1", "expire --before 3"] { _ = tool(command) }
+    commit_up_to(104)
     expect refusal("scan --at 2") == expired(2) and ids("--at 3") == "1 2 3 8"
-    expect retention_lines() == ["cutoff: 3"]
+    expect ids("--at 1") == "" and retention_lines() == ["cutoff: 3", "pin: first 1"]
   })
 }
 
@@ -1118,5 +1118,82 @@ test "an expire that loses a race retries, unless the winner went as far" with s
     loser = start_losing("expire --before 3", rival)
     expect loser.wait_for_exit(1h) == 0 and loser.stdout() == "{outcome}\n"
     expect retention_lines() == ["cutoff: 3"]
+  })
+}
+
+test "a pin keeps a manifest readable until its last pin is removed" with scenarios {
+  with_history(() => {
+    expect tool("pin year-end 2 --label audit") == "committed manifest 5\n"
+    _ = tool("expire --before 5")
+    _ = tool("pin Z_9 2")
+    _ = tool("pin now 7")
+    expect retention_lines() == ["cutoff: 5", "pin: Z_9 2", "pin: now 7", "pin: year-end 2"]
+    expect refusal("scan --at 3") == expired(3)
+
+    expect tool("unpin year-end --label done") == "committed manifest 9\n"
+    expect ids("--at 2") == "1 2 3"
+    _ = tool("unpin Z_9")
+    expect refusal("scan --at 2") == expired(2) and refusal("pin again 2") == expired(2)
+    expect retention_lines() == ["cutoff: 5", "pin: now 7"]
+
+    log = log_without_times()
+    expect log[5] == "5,pin,audit,0,0" and log[9] == "9,unpin,done,0,0"
+  })
+}
+
+test "a pin's name has to be well formed and free, and its manifest has to exist" with scenarios {
+  with_history(() => {
+    _ = tool("pin a 2")
+    for name in ["''", "'a b'", "a.b", "a/b", "é"] {
+      expect refusal("pin {name} 2") == "2 a pin's name has to be ASCII letters, digits, - and _"
+    }
+
+    expect refusal("pin a {each(2, 3)}") == "2 there's already a pin a, on manifest 2"
+    expect refusal("pin b 6") == "2 there's no manifest 6: the latest is 5"
+    expect refusal("pin b 0").starts_with("2 ")
+    expect refusal("unpin A") == "2 there's no pin A"
+    expect tool("latest") == "5\n" and retention_lines() == ["pin: a 2"]
+  })
+}
+
+// Runs the winners while the job is about to claim a number. Returns its exit code and output.
+fn after_losing(job: Str, winners: [Str]) -> Text {
+  loser = start_stalled(job)
+  for winner in winners { _ = tool(winner) }
+  exit_code = loser.wait_for_exit(1h) else panic("it ends")
+  "{exit_code} {loser.stdout()}{loser.stderr().trim_prefix("filetable: ")}".trim()
+}
+
+test "a pin or an unpin that loses a race retries, unless a winner made it invalid" with scenarios {
+  with_history(() => {
+    expect after_losing("pin a 2", ["pin b 2", "expire --before 3"]) == "0 committed manifest 7"
+    expect after_losing("pin c 3", ["pin c 4"]) == "3 conflict: another job has added a pin c"
+    expect after_losing("pin d 3", ["expire --before 4"])
+      == "3 conflict: manifest 3 expired while this job ran"
+    expect after_losing("unpin a", ["append january.csv"]) == "0 committed manifest 11"
+    expect after_losing("pin d 2", ["unpin b"])
+      == "3 conflict: manifest 2 expired while this job ran"
+    expect after_losing("unpin c", ["unpin c", "pin c 5"])
+      == "3 conflict: another job has removed the pin c"
+    expect retention_lines() == ["cutoff: 4", "pin: c 5"]
+    expect after_losing("unpin c", ["unpin c"]) == "3 conflict: another job has removed the pin c"
+  })
+}
+
+test "two upkeep jobs at once act as if one ran after the other" with scenarios {
+  commands = ["expire --before 3", "expire --before 4", "pin a 2", "pin b 1", "unpin old"]
+  (first, second) = (commands[each(0..5)], commands[each(0..5)])
+  with_history(() => {
+    for command in ["pin old 1", "expire --before 2"] { _ = tool(command) }
+    reads: List<Text> = ["t show", "t files --at 1", "t files --at 2", "t files --at 3"]
+    check_concurrent("t {first}", "t {second}", reads: reads, busy: ["conflict"])
+  })
+}
+
+test "whatever fails, an upkeep job commits whole or not at all" with scenarios {
+  command = each("expire --before 3", "pin a 2", "unpin old")
+  with_history(() => {
+    _ = tool("pin old 1")
+    check_all_or_nothing("t {command}", reads: ["t show"])
   })
 }

@@ -23,7 +23,17 @@ pub data Snapshot {
   retention: Retention = Retention {},
 }
 
-pub type Action = create | append | overwrite | delete | tidy | set_rule | drop | expire
+pub type Action =
+  | create
+  | append
+  | overwrite
+  | delete
+  | tidy
+  | set_rule
+  | drop
+  | expire
+  | pin
+  | unpin
 
 // What one commit does to the table.
 pub data Change {
@@ -158,13 +168,9 @@ pub spec fn Snapshot.follows(self, previous: Snapshot, change: Change) -> Bool {
   @number == previous.number + 1
     and @files == change.applied_to(previous.files)
     and @rule == (change.new_rule else previous.rule)
-    and @retention == previous.retention_after(change)
+    and @retention.follows(previous.retention, change.upkeep)
     and @schema == previous.schema
     and @full_size == previous.full_size
-}
-
-spec fn Snapshot.retention_after(self, change: Change) -> Retention {
-  if change.upkeep is some(upkeep) { @retention.after(upkeep) } else { @retention }
 }
 
 // Moves on to the next manifest's snapshot.
@@ -186,7 +192,7 @@ pub fn Snapshot.apply(edit self, change: Change) {
 
   @files.append(change.new_files())
   if change.new_rule is some(rule) { @rule = rule }
-  if change.upkeep is some(upkeep) { @retention = @retention.after(upkeep) }
+  if change.upkeep is some(upkeep) { @retention.apply(upkeep) }
   @number += 1
 }
 

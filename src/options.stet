@@ -11,10 +11,12 @@ pub type Command =
   // replace the rows that match with new ones
   | overwrite(filter: Text, file: cli.File?, Write, Expected)
   | delete(filter: Text, Write)  // delete the rows that match
-  | drop(file: Text, Drop)  // give up a missing or damaged row file, named as `files` prints it
+  | drop(file: Text, Labeled)  // give up a missing or damaged row file, named as `files` prints it
   | tidy(Tidy)  // merge each group's small files
   | set_rule(rule: Text, Write)  // change how new rows are grouped
-  | expire(Expire)  // give up the manifests before a cutoff
+  | expire(Expire)  // give up the manifests before a cutoff, unless they're pinned
+  | pin(name: Text, manifest: Positive, Labeled)  // keep a manifest readable, whatever the cutoff
+  | unpin(name: Text, Labeled)  // remove a pin
   | scan(Read)  // print rows as CSV
   | explain(Read)  // print a filter's translation for each rule, and how many files it skips
   | files(Read)  // list the files that a scan would read, as CSV
@@ -37,7 +39,7 @@ pub data Expected {
   rows: Size?,  // refuse the input unless it has this many rows, and ends with a line ending
 }
 
-pub data Drop {
+pub data Labeled {
   label: Text = "",  // a name for this job in the log
 }
 
@@ -62,7 +64,7 @@ pub Options is cli.Cli { folder as "TABLE", command as "COMMAND" }
 pub Create is cli.Cli { rule as "--rule RULE" }
 pub Write is cli.Cli { reads as "--read FILTER" }
 pub Expected is cli.Cli
-pub Drop is cli.Cli
+pub Labeled is cli.Cli
 pub Tidy is cli.Cli { filter as "--where FILTER" }
 pub Expire is cli.Cli
 pub Read is cli.Cli { filter as "--where FILTER" }

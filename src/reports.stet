@@ -102,6 +102,9 @@ pub fn print_summary(snapshot: Snapshot) {
     print("files: {snapshot.files.size}\n")
     print("rows: {total_rows(snapshot.files)}\n")
     if snapshot.retention.cutoff > 1 { print("cutoff: {snapshot.retention.cutoff}\n") }
+    for pin in snapshot.retention.pins.sorted_by(each_pin => each_pin.name[..]) {
+      print("pin: {pin.name} {pin.number}\n")
+    }
   })
 }
 
