@@ -147,8 +147,10 @@ fn run(arguments: Options) {
     :set_rule(text, write) => run_job(folder, write, (edit job) => {
       jobs.set_rule(edit job, parse_rule(text, job.snapshot.schema))
     })
-    :expire(how) =>
-      run_job(folder, on_latest(how.label), (edit job) => { upkeep.expire(edit job, how.before) })
+    :expire(how) => run_job(folder, on_latest(how.label), (edit job) => {
+      if how.days is some(days) { return upkeep.expire_older(edit job, 24h * days) }
+      upkeep.expire(edit job, how.before else panic("one of the two is required"))
+    })
     :pin(name, number, how) =>
       run_job(folder, on_latest(how.label), (edit job) => { upkeep.pin(edit job, name, number) })
     :unpin(name, how) =>

@@ -4,8 +4,8 @@ import sim
 import tasks
 import server/scenarios {
   CommandResult, HostProcess, power_loss, set_disk_fault, wait_for, check_all_or_nothing,
-  check_concurrent, main_host, read_file_bytes, remove_file, wait, run_command, start_command,
-  write_file,
+  check_concurrent, main_host, move_clock, read_file_bytes, remove_file, wait, run_command,
+  start_command, write_file,
 }
 import ./model {
   Condition, ListedFile, Tidying, Version, random_condition, random_rows, sorted_lines,
@@ -776,12 +776,13 @@ test "a second --where or --base doesn't replace the first" with scenarios {
 }
 
 test "every command refuses a second value for an option" with scenarios {
-  (command, option) = match each(0..6) {
+  (command, option) = match each(0..7) {
     0 => ("create id:int", each("--rule id", "--file-size 9"))
     1 => (each("scan", "explain", "files"), each("--at 2", "--where true"))
     2 => ("tidy", each("--where true", "--label a", "--base 3"))
     3 => (each("append", "overwrite true"), "--rows 1")
     4 => (each("drop name", "expire --before 2", "pin a 2", "unpin a"), "--label a")
+    5 => ("expire", each("--before 2", "--days 1"))
     else => (
       each("append", "overwrite true", "delete true", "set-rule id"),
       each("--label a", "--base 3"),
@@ -1195,5 +1196,63 @@ test "whatever fails, an upkeep job commits whole or not at all" with scenarios 
   with_history(() => {
     _ = tool("pin old 1")
     check_all_or_nothing("t {command}", reads: ["t show"])
+  })
+}
+
+// Dates the first manifests this many hours ago.
+fn set_ages(hours: [Int]) {
+  now = stored_manifest(hours.size).time
+  for at, age in hours {
+    manifest = Manifest { ..stored_manifest(at + 1), time: now - 1h * age }
+    write_file("t/manifests/{manifest.number.zero_pad(10)}", manifest.encode())
+  }
+}
+
+test "--days keeps the manifest before the first recent one, in whatever order they're dated"
+    with scenarios {
+  (ages, days, cutoff) = each(
+    ([99, 49, 47, 1], 2, 2),
+    ([99, 49, 48, 1], 2, 3),
+    ([99, 99, 99, 49], 2, 4),
+    ([99, 49, 47, 1], 0, 4),
+    ([99, 47, 1, 1], 2, 1),
+    ([1, 99, 99, 99], 2, 1),
+    ([99, 99, 1, 99], 2, 2),
+    ([99, 99, -9999, 99], 0, 2),
+    ([99, 99, 99, 99], Int.max_value(), 1),
+  )
+
+  with_history(() => {
+    set_ages(ages)
+    outcome = tool("expire --days {days}")
+    if cutoff == 1 {
+      expect outcome == "nothing to change in manifest 4\n"
+    } else {
+      expect outcome == "committed manifest 5\n" and retention_lines() == ["cutoff: {cutoff}"]
+    }
+  })
+}
+
+test "--days goes by the time that has passed, and never lowers the cutoff" with scenarios {
+  with_history(() => {
+    move_clock(25h)
+    expect tool("expire --days 2") == "nothing to change in manifest 4\n"
+    expect tool("expire --days 1") == "committed manifest 5\n"
+    expect tool("expire --days {each(1, 2)}") == "nothing to change in manifest 5\n"
+    expect retention_lines() == ["cutoff: 4"]
+  })
+}
+
+test "expire takes exactly one of --before and --days" with scenarios {
+  with_history(() => {
+    for options in ["", "--before 2 --days 0"] {
+      expect refusal("expire {options}").starts_with("2 expire needs either --before or --days")
+    }
+
+    for options in ["--days -1", "--days 1.5", "--before 0"] {
+      expect refusal("expire {options}").starts_with("2 {options.cut(' ').0} ")
+    }
+
+    expect tool("latest") == "4\n"
   })
 }

@@ -51,9 +51,12 @@ pub data Tidy {
 }
 
 pub data Expire {
-  before: Positive,  // the first manifest to keep
-  label: Text = "",  // a name for this job in the log
-}
+  before: Positive?,  // the first manifest to keep
+  days: Count?,       // keep every manifest that was the latest in the last D days
+  label: Text = "",   // a name for this job in the log
+} where (before is none) != (days is none), "expire needs either --before or --days, and not both"
+
+pub type Count = Int where it >= 0
 
 pub data Read {
   at: Positive?,          // read this manifest, and not the latest
@@ -66,5 +69,5 @@ pub Write is cli.Cli { reads as "--read FILTER" }
 pub Expected is cli.Cli
 pub Labeled is cli.Cli
 pub Tidy is cli.Cli { filter as "--where FILTER" }
-pub Expire is cli.Cli
+pub Expire is cli.Cli { days as "--days D" }
 pub Read is cli.Cli { filter as "--where FILTER" }

@@ -14,6 +14,19 @@ pub fn expire(edit transaction: Transaction, before: Positive) -> Outcome {
   })
 }
 
+// Keeps every manifest that was the latest at some time within `period`. Jobs' clocks may disagree,
+// so the times needn't be in order, and the search has to start from the first manifest.
+pub fn expire_older(edit transaction: Transaction, period: Duration) -> Outcome {
+  now = Clock.now()
+  var before: Positive = 1
+  for number in 1..=transaction.snapshot.number {
+    if now - history.read_manifest(transaction.folder, number).time < period { break }
+    before = number
+  }
+
+  expire(edit transaction, before)
+}
+
 pub fn pin(edit transaction: Transaction, name: Str, number: Positive) -> Outcome {
   if not is_pin_name(name) {
     fail Problem.invalid("a pin's name has to be ASCII letters, digits, - and _")
