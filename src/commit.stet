@@ -19,6 +19,8 @@ pub type Transaction {
   job: Job,
   previous_job: Uuid,  // The job that committed the snapshot's manifest.
   footprint: Footprint,
+  pub readonly base: Positive,
+  needs_base: Bool = false,  // Whether the job reads or replaces rows.
 }
 
 // Each case holds the number of the manifest that has the job's result.
@@ -39,6 +41,7 @@ pub fn run<E>(
   writer = Writer.new(folder, job.id, snapshot.full_size)
   var transaction = Transaction {
     folder,
+    base: snapshot.number,
     snapshot,
     writer,
     job,
@@ -47,13 +50,23 @@ pub fn run<E>(
   }
 
   work(edit transaction) catch e {
-    if e is not Problem.unsure(_) { transaction.writer.discard_except([]) }
+    if e is Problem.unsure(_) { fail e }
+    conflict = if e is Problem.invalid(_) { none } else { transaction.later_upkeep_conflict() }
+    transaction.writer.discard_except([])
+    if conflict is some(cause) { fail cause }
     fail e
   }
 }
 
 // The job won't commit if a commit since its base has added or deleted a row that matches.
-pub fn Transaction.depend_on(edit self, take filter: Filter) { @footprint.add_rows(filter) }
+pub fn Transaction.depend_on(edit self, take filter: Filter) {
+  @depend_on_base()
+  @footprint.add_rows(filter)
+}
+
+// The job won't commit if the cutoff has passed its base. A pin doesn't help, since the conflict
+// check needs the winners' files too.
+pub fn Transaction.depend_on_base(edit self) { @needs_base = true }
 
 // Whether the job depends on every row that matches the filter with this text.
 pub spec fn Transaction.depends_on(self, text: Str) -> Bool {
@@ -151,6 +164,7 @@ fn Transaction.catch_up(edit self, latest: Int) {
     }
 
     winner = history.read_manifest(@folder, @snapshot.number + 1)
+    if @upkeep_conflict(winner) is some(conflict) { fail conflict }
     @footprint.check(@folder, @snapshot.schema, winner)
     @snapshot.apply(winner.change)
     @previous_job = winner.job.id
@@ -158,4 +172,30 @@ fn Transaction.catch_up(edit self, latest: Int) {
 
   // This comes last, to show that those winners belong to the same table.
   history.confirm(@folder, start, start_job)
+}
+
+fn Transaction.upkeep_conflict(self, winner: Manifest) -> Problem? {
+  match winner.change.upkeep {
+    some(:expire(cutoff)) if @needs_base and @base < cutoff => @expired_base(cutoff)
+    else => none
+  }
+}
+
+pub fn Transaction.expired_base(self, cutoff: Int) -> Problem {
+  :conflict(
+    "conflict: this job's base is manifest {@base}, but history before {cutoff} has expired"
+  )
+}
+
+// A job can fail for want of a swept file before it has met the winner that let the file go. So
+// this looks through the winners that are left, as far as they can be read.
+fn Transaction.later_upkeep_conflict(self) -> Problem? {
+  if not @needs_base { return none }
+  latest = history.latest_listed(@folder) catch _ { return none }
+  for number in (@snapshot.number + 1)..(latest + 1) {
+    winner = history.read_manifest(@folder, number) catch _ { return none }
+    if @upkeep_conflict(winner) is some(conflict) { return conflict }
+  }
+
+  none
 }

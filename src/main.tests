@@ -1256,3 +1256,54 @@ test "expire takes exactly one of --before and --days" with scenarios {
     expect tool("latest") == "4\n"
   })
 }
+
+fn expired_base(base: Int, cutoff: Int) -> Text {
+  "3 conflict: this job's base is manifest {base}, but history before {cutoff} has expired"
+}
+
+// Jobs that read or replace rows. Manifest 4 deleted row 1, and nobody has touched 2, 3 or 9.
+const row_jobs: List<Text> = [
+  "append january.csv --read id=3",
+  "append january.csv --read id=1",
+  "set-rule id --read false",
+  "overwrite 'id in (2, 8)' january.csv",
+  "delete id=3",
+  "delete id=9",
+  "tidy",
+]
+
+test "a job that reads or replaces rows can't start before the cutoff, even from a pin"
+    with scenarios {
+  job = row_jobs[each(0..row_jobs.size)]
+  with_history(() => {
+    for command in ["pin kept 3", "expire --before 4"] { _ = tool(command) }
+    stored = stored_row_files()
+    for base in 1..=3 {
+      expect refusal("{job} --base {base}") == expired_base(base, 4)
+    }
+
+    expect tool("latest") == "6\n" and stored_row_files() == stored
+    _ = tool("{job} --base 4")
+  })
+}
+
+test "other jobs commit from an expired base" with scenarios {
+  with_history(() => {
+    _ = tool("expire --before 4")
+    expect tool("append january.csv --base 1") == "committed manifest 6\n"
+    expect tool("set-rule id --base 2") == "committed manifest 7\n"
+    expect after_losing("append january.csv", ["set-rule who", "expire --before 8"])
+      == "0 committed manifest 10"
+  })
+}
+
+test "a cutoff that moves while a job runs only stops it by passing its base" with scenarios {
+  job = each("delete id=3", "tidy", "append january.csv --base 4 --read id=3")
+  with_history(() => {
+    if each(true, false) {
+      expect after_losing(job, ["set-rule id", "expire --before 4"]) == "0 committed manifest 7"
+    } else {
+      expect after_losing(job, ["set-rule id", "expire --before 5"]) == expired_base(4, 5)
+    }
+  })
+}

@@ -18,6 +18,7 @@ pub fn tidy(edit transaction: Transaction, filter: Filter, regroups: Bool) -> Ou
     any write_merges(_, _, _) returned change { change == manifest.change }
   }
 
+  transaction.depend_on_base()
   folder = transaction.folder
   transaction.commit((snapshot, edit writer) => {
     write_merges(folder, choose_merges(snapshot, filter, regroups), edit writer)
