@@ -200,13 +200,18 @@ pub fn Snapshot.apply(edit self, change: Change) {
 // would silently hide its rows.
 pub fn Manifest.encode(self) -> Text {
   body = json.encode(self)
-  "{body}\n{checksum_line(body)}"
+  has_retention = @checkpoint is some(snapshot) and snapshot.retention != Retention {}
+  "{body}\n{checksum_line(body)}{if has_retention { retention_mark } else { "" }}"
 }
+
+// A build from before `expire` would skip a checkpoint's cutoff and pins, and leave them out of the
+// next one. This last line makes it refuse the manifest instead.
+const retention_mark = "has retention\n"
 
 // Returns none if the contents are damaged.
 pub fn Manifest.decode(contents: [u8]) -> Manifest? {
   (body, some(rest)) = contents.cut('\n') else return none
-  if rest != checksum_line(body).bytes { return none }
+  if (rest.strip_suffix(retention_mark) else rest) != checksum_line(body).bytes { return none }
   json.decode_saved<Manifest>(body) catch _ { return none }
 }
 
