@@ -16,6 +16,7 @@ import ./reports
 import ./row_files
 import ./rule { Positive, Rule }
 import ./schema { Schema }
+import ./sweep
 import ./tidy
 import ./upkeep
 
@@ -32,6 +33,7 @@ claim never uses files except [
   io.sync_all,
   history.discard_draft,
   row_files.Writer.discard_except,
+  sweep.remove,
 ]
 
 // A job removes row files only while it's certain that no manifest of its own has been committed.
@@ -53,7 +55,8 @@ fn main() -> u8 {
   run(arguments) catch e {
     return match e {
       io.Error(failure) => report_error(1, "{failure}")
-      Problem.damaged(message) | Problem.unsupported(message) => report_error(1, message)
+      Problem.damaged(message) | Problem.unsupported(message) | Problem.unfinished(message) =>
+        report_error(1, message)
       Problem.invalid(message) => report_error(2, message)
       Problem.conflict(message) => report_error(3, message)
       Problem.unsure(message) => report_error(4, message)
@@ -72,7 +75,13 @@ spec fn needed_filters(command: Command) -> [Text] {
   match command {
     :append(_, write, _) | :set_rule(_, write) => write.reads
     :overwrite(text, _, write, _) | :delete(text, write) => write.reads + [text]
-    :create(_, _) | :drop(_, _) | :tidy(_) | :expire(_) | :pin(_, _, _) | :unpin(_, _) => []
+    :create(_, _)
+      | :drop(_, _)
+      | :tidy(_)
+      | :expire(_)
+      | :pin(_, _, _)
+      | :unpin(_, _)
+      | :sweep(_) => []
     :scan(_) | :explain(_) | :files(_) | :show | :log | :latest => []
   }
 }
@@ -82,7 +91,7 @@ spec fn chosen_base(command: Command) -> Positive? {
     :append(_, write, _) | :set_rule(_, write) | :overwrite(_, _, write, _) | :delete(_, write) =>
       write.base
     :tidy(how) => how.base
-    :create(_, _) | :drop(_, _) | :expire(_) | :pin(_, _, _) | :unpin(_, _) => none
+    :create(_, _) | :drop(_, _) | :expire(_) | :pin(_, _, _) | :unpin(_, _) | :sweep(_) => none
     :scan(_) | :explain(_) | :files(_) | :show | :log | :latest => none
   }
 }
@@ -155,6 +164,7 @@ fn run(arguments: Options) {
       run_job(folder, on_latest(how.label), (edit job) => { upkeep.pin(edit job, name, number) })
     :unpin(name, how) =>
       run_job(folder, on_latest(how.label), (edit job) => { upkeep.unpin(edit job, name) })
+    :sweep(how) => sweep.sweep(folder, how.dry_run)
     :scan(query) => {
       (snapshot, filter) = open_query(folder, query)
       reports.print_rows(folder, snapshot, filter)

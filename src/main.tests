@@ -1307,3 +1307,130 @@ test "a cutoff that moves while a job runs only stops it by passing its base" wi
     }
   })
 }
+
+// The names in t/rows.
+fn stored_names() -> List<Text> {
+  stored_row_files().map(path => Text(path.cut_last('/').1 else panic("it's in a folder"))).sorted()
+}
+
+// The files that any of these manifests lists.
+fn files_of(numbers: [Int]) -> List<ListedFile> {
+  Set.of(numbers.flat_map(number => listed_files(number))).keys()
+}
+
+fn sorted_names(files: [ListedFile]) -> List<Text> { files.map(file => file.name).sorted() }
+
+fn amount(files: [ListedFile]) -> Text {
+  "{files.size.with_noun("file")}, {files.sum(file => file.size)} bytes"
+}
+
+// Starts at manifest 6. Each of manifests 2 to 5 has a file for January that no other lists.
+fn with_overwrites(scene: fn()) {
+  with_table(() => {
+    for id in 4..=7 {
+      _ = tool("overwrite 'day < 2027-02-01'", "{id},cy,2027-01-08\n")
+    }
+
+    scene()
+  })
+}
+
+test "a sweep removes just the files that only expired manifests list" with scenarios {
+  with_overwrites(() => {
+    expect tool("sweep") == "removed 0 files, 0 bytes\n"
+    (all, kept) = (files_of([2, 3, 4, 5, 6]), files_of([3, 5, 6]))
+    for command in ["pin a 3", "expire --before 5"] { _ = tool(command) }
+
+    expect tool("sweep --dry-run") == "would remove {amount(missing_from(kept, all))}\n"
+    expect stored_names() == sorted_names(all)
+    expect tool("sweep") == "removed {amount(missing_from(kept, all))}\n"
+    expect stored_names() == sorted_names(kept)
+    expect ids("--at 3") == "3 4" and ids("--at 5") == "3 6" and ids() == "3 7"
+    expect log_without_times().size == 9 and tool("sweep") == "removed 0 files, 0 bytes\n"
+
+    _ = tool("unpin a")
+    expect tool("sweep").starts_with("removed 1 file, ")
+    expect stored_names() == sorted_names(files_of([5, 6]))
+  })
+}
+
+test "a sweep reads no rows, and counts a dropped file by its size on the disk" with scenarios {
+  with_table(() => {
+    for name in stored_names() { write_file("t/rows/{name}", "damaged") }
+    for command in ["drop {january_file()}", "expire --before 3"] { _ = tool(command) }
+    expect tool("sweep") == "removed 1 file, 7 bytes\n"
+    expect stored_names() == sorted_names(files_of([4]))
+  })
+}
+
+test "a sweep removes nothing if a manifest that it needs is damaged" with scenarios {
+  (number, is_missing) = (each(2, 3, 4, 5, 50, 101, 103), each(false, true))
+  with_overwrites(() => {
+    commit_up_to(101)
+    for command in ["pin a 3", "expire --before 101", "set-rule id"] { _ = tool(command) }
+    if is_missing { remove_manifest(number) } else { damage_manifest(number) }
+    stored = stored_row_files()
+    for command in ["sweep", "sweep --dry-run"] { expect refusal(command).starts_with("1 ") }
+    expect stored_row_files() == stored
+  })
+}
+
+fn damage_manifest(number: Int) { write_file("t/manifests/{number.zero_pad(10)}", "damaged") }
+
+test "a sweep doesn't need the manifests whose files have all been swept" with scenarios {
+  with_overwrites(() => {
+    commit_up_to(101)
+    for command in ["expire --before 101", "sweep", "delete id=7"] { _ = tool(command) }
+    damage_manifest(4)
+    _ = tool("expire --before 103")
+    expect tool("sweep").starts_with("removed 1 file, ")
+  })
+}
+
+test "a sweep names a file that it can't remove, and removes the rest" with scenarios {
+  with_overwrites(() => {
+    stuck = listed_files(each(2..=5)).filter(file => not listed_files(6).has(file))[0].name
+    remove_file("t/rows/{stuck}")
+    write_file("t/rows/{stuck}/inside", "")
+    _ = tool("expire --before 6")
+
+    outcome = run_command("t sweep")
+    expect outcome.exit_code == 1 and outcome.stdout.starts_with("removed 3 files, ")
+    expect outcome.stderr.contains(stuck) and outcome.stderr.ends_with("the sweep left 1 file\n")
+    remove_file("t/rows/{stuck}/inside")
+    expect tool("sweep").starts_with("removed ")
+    expect stored_names() == sorted_names(files_of([6]))
+  })
+}
+
+test "a sweep removes nothing unless it can sync the manifests" with scenarios {
+  with_overwrites(() => {
+    _ = tool("expire --before 6")
+    stored = stored_row_files()
+    main_host().edit_disk(disk => disk.syncs_before_failure = 0)
+    expect refusal("sweep").starts_with("1 ") and stored_row_files() == stored
+  })
+}
+
+test "whatever fails during a sweep, the next one finishes it for good" with scenarios {
+  with_overwrites(() => {
+    for command in ["pin a 3", "expire --before 5"] { _ = tool(command) }
+    if simulate(() => run_command("t sweep")).exit_code != 0 { _ = tool("sweep") }
+    main_host().edit_disk(disk => disk.restart(0))
+    expect stored_names() == sorted_names(files_of([3, 5, 6]))
+    expect ids("--at 3") == "3 4" and ids("--at 5") == "3 6"
+  })
+}
+
+test "a power cut after a sweep doesn't undo an expire that was killed" with scenarios {
+  with_overwrites(() => {
+    _ = simulate(only: [:crash], () => run_command("t expire --before 6"))
+    _ = tool("sweep")
+    main_host().edit_disk(disk => disk.restart(each(0..4)))
+    expect if tool("latest") == "6\n" {
+      ids("--at 2") == "1 2 3"
+    } else {
+      refusal("scan --at 2") == expired(2)
+    }
+  })
+}

@@ -17,6 +17,7 @@ pub type Command =
   | expire(Expire)  // give up the manifests before a cutoff, unless they're pinned
   | pin(name: Text, manifest: Positive, Labeled)  // keep a manifest readable, whatever the cutoff
   | unpin(name: Text, Labeled)  // remove a pin
+  | sweep(Sweep)  // remove the row files that only expired manifests list
   | scan(Read)  // print rows as CSV
   | explain(Read)  // print a filter's translation for each rule, and how many files it skips
   | files(Read)  // list the files that a scan would read, as CSV
@@ -58,6 +59,10 @@ pub data Expire {
 
 pub type Count = Int where it >= 0
 
+pub data Sweep {
+  dry_run: Bool,  // only print how much would be removed
+}
+
 pub data Read {
   at: Positive?,          // read this manifest, and not the latest
   filter: Text = "true",  // such as "day >= 2027-01-01 and who in ('ann', 'bo')"
@@ -70,4 +75,5 @@ pub Expected is cli.Cli
 pub Labeled is cli.Cli
 pub Tidy is cli.Cli { filter as "--where FILTER" }
 pub Expire is cli.Cli { days as "--days D" }
+pub Sweep is cli.Cli
 pub Read is cli.Cli { filter as "--where FILTER" }

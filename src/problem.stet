@@ -3,5 +3,6 @@ pub type Problem =
   | invalid(Text)      // An argument or an input row is wrong.
   | damaged(Text)      // One of the table's files isn't as it was written.
   | unsupported(Text)  // The disk can't keep two jobs from winning one number.
+  | unfinished(Text)   // A sweep couldn't remove some of its files.
   | conflict(Text)     // Another commit changed rows that the job read or replaces.
   | unsure(Text)       // The disk failed just as the job committed, so it may have or may not.

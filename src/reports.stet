@@ -12,13 +12,15 @@ import ./skipping { Group, Skipper }
 import ./stored { Stored }
 import ./value { Row }
 
-// A job that has committed exits with 0 even if it can't say so, or its caller might run it again.
 pub fn print_outcome(outcome: Outcome) {
-  message = match outcome {
+  print_done(match outcome {
     :committed(number) => "committed manifest {number}"
     :unchanged(number) => "nothing to change in manifest {number}"
-  }
+  })
+}
 
+// A job that has committed exits with 0 even if it can't say so, or its caller might run it again.
+pub fn print_done(message: Str) {
   io.write_stdout("{message}\n") catch e { Log.line("warning: couldn't print {message}: {e}") }
 }
 

@@ -11,6 +11,10 @@ pub fn Retention.has_expired(self, number: Int) -> Bool {
   number < @cutoff and not @pins.any(pin => pin.number == number)
 }
 
+pub fn Retention.oldest_kept(self) -> Positive {
+  min(@cutoff, @pins.map(pin => pin.number).min() else @cutoff)
+}
+
 pub fn Retention.pin_named(self, name: Str) -> Pin? { @pins.first_where(pin => pin.name == name) }
 
 // Whether this may be committed after the manifest `latest`.

@@ -20,7 +20,7 @@ pub data RowFile {
   fingerprint: u64,  // The sum of the rows' hashes, which doesn't depend on their order.
 }
 
-fn path_of(folder: Path, name: Str) -> Path { "{folder}/rows/{name}" }
+pub fn path_of(folder: Path, name: Str) -> Path { "{folder}/rows/{name}" }
 
 // Returns the files that the filter can't skip.
 pub fn to_read(files: [RowFile], filter: Filter) -> List<RowFile> {
