@@ -176,15 +176,13 @@ fn Transaction.catch_up(edit self, latest: Int) {
 
 fn Transaction.upkeep_conflict(self, winner: Manifest) -> Problem? {
   match winner.change.upkeep {
-    some(:expire(cutoff)) if @needs_base and @base < cutoff => @expired_base(cutoff)
+    some(:expire(cutoff)) if @needs_base and @base < cutoff => expired_base(@base, cutoff)
     else => none
   }
 }
 
-pub fn Transaction.expired_base(self, cutoff: Int) -> Problem {
-  :conflict(
-    "conflict: this job's base is manifest {@base}, but history before {cutoff} has expired"
-  )
+pub fn expired_base(base: Int, cutoff: Int) -> Problem {
+  :conflict("conflict: this job's base is manifest {base}, but history before {cutoff} has expired")
 }
 
 // A job can fail for want of a swept file before it has met the winner that let the file go. So

@@ -51,8 +51,12 @@ pub fn drop(edit transaction: Transaction, name: Str) -> Outcome {
   }
 
   change = Change { action: :drop, removed: [file], deleted: "true" }
+  base = transaction.base
   transaction.commit((snapshot, _) => {
     if not snapshot.can_apply(change) {
+      // The file may only have been missing because a sweep took it.
+      cutoff = snapshot.retention.cutoff
+      if base < cutoff { fail commit.expired_base(base, cutoff) }
       fail Problem.conflict("conflict: another job has taken row file {name} out of the table")
     }
 

@@ -167,7 +167,10 @@ fn run(arguments: Options) {
     :sweep(how) => sweep.sweep(folder, how.dry_run)
     :scan(query) => {
       (snapshot, filter) = open_query(folder, query)
-      reports.print_rows(folder, snapshot, filter)
+      reports.print_rows(folder, snapshot, filter) catch e {
+        history.refuse_expired(folder, snapshot)  // A sweep may have taken a file meanwhile.
+        fail e
+      }
     }
     :explain(query) => {
       (snapshot, filter) = open_query(folder, query)

@@ -1434,3 +1434,73 @@ test "a power cut after a sweep doesn't undo an expire that was killed" with sce
     }
   })
 }
+
+// Runs the others while the command is about to read this row file. Returns its exit code and its
+// message.
+fn interrupted(command: Str, at_file: Str, others: [Str]) -> Text {
+  set_disk_fault(:stalled("t/rows/{at_file}"))
+  process = start_command("t {command}")
+  wait(1s)
+  process.signal(:stop)
+  set_disk_fault(:ok)
+  for other in others { _ = tool(other) }
+  process.signal(:cont)
+  exit_code = process.wait_for_exit(1h) else panic("it ends")
+  "{exit_code} {process.stderr().trim_prefix("filetable: ")}".trim()
+}
+
+test "a scan that loses a file to a sweep says that its manifest expired" with scenarios {
+  with_untidy_table(() => {
+    others = ["tidy", "expire --before 4", "sweep"]
+    expect interrupted(each("scan", "scan --at 3"), january_file(), others) == expired(3)
+  })
+}
+
+test "a scan of a pinned manifest only fails if it's unpinned and swept meanwhile" with scenarios {
+  with_untidy_table(() => {
+    first = january_file()
+    for command in ["pin a 3", "tidy"] { _ = tool(command) }
+    expect interrupted("scan --at 3", first, ["expire --before 5", "sweep"]) == "0"
+    expect interrupted("scan --at 3", first, ["unpin a", "sweep"]) == expired(3)
+  })
+}
+
+test "a job that loses a file to a sweep has a conflict, and leaves nothing" with scenarios {
+  job = each("tidy", "delete 'id > 1'", "overwrite 'id > 1' january.csv")
+  with_untidy_table(() => {
+    others = ["tidy", "expire --before 4", "sweep"]
+    expect interrupted(job, january_file(), others) == expired_base(3, 4)
+    expect tool("latest") == "5\n" and stored_names() == sorted_names(files_of([5]))
+  })
+}
+
+test "a job that misses a winner's swept file has a conflict" with scenarios {
+  with_overwrites(() => {
+    for command in ["pin a 2", "expire --before 6", "sweep"] { _ = tool(command) }
+    expect refusal("append january.csv --base 2 --read id=9") == expired_base(2, 6)
+    expect tool("append january.csv --base 2") == "committed manifest 9\n"
+  })
+}
+
+test "a drop doesn't take a swept file for a lost one" with scenarios {
+  with_untidy_table(() => {
+    name = january_file()
+    set_disk_fault(:slow(10s))
+    drop = start_command("t drop {name}")
+    wait(1s)
+    set_disk_fault(:ok)
+    for command in ["tidy", "expire --before 4", "sweep"] { _ = tool(command) }
+    expect drop.wait_for_exit(1h) == 3 and drop.stderr().contains("expired")
+    expect table_state() == "5: 1 1 2 3 4 in 2"
+  })
+}
+
+test "a file that's missing from an unexpired manifest is still damage" with scenarios {
+  with_untidy_table(() => {
+    _ = damage_file(january_file(), :missing)
+    for command in ["pin a 2", "expire --before 3", "sweep"] { _ = tool(command) }
+    for command in ["scan", "scan --at 2", "tidy --base 3", "delete id=1"] {
+      expect run_command("t {command}").exit_code == 1
+    }
+  })
+}
