@@ -177,6 +177,9 @@ fn Transaction.catch_up(edit self, latest: Int) {
 fn Transaction.upkeep_conflict(self, winner: Manifest) -> Problem? {
   match winner.change.upkeep {
     some(:expire(cutoff)) if @needs_base and @base < cutoff => expired_base(@base, cutoff)
+    some(:sweep(leftovers)) if @writer.has_any(leftovers) => Problem.conflict(
+      "conflict: manifest {winner.number} swept a row file of this job's as a leftover"
+    )
     else => none
   }
 }
@@ -186,14 +189,17 @@ pub fn expired_base(base: Int, cutoff: Int) -> Problem {
 }
 
 // A job can fail for want of a swept file before it has met the winner that let the file go. So
-// this looks through the winners that are left, as far as they can be read.
+// this looks through the winners that are left, as far as they can be read. An expired base is
+// reported in place of any other conflict.
 fn Transaction.later_upkeep_conflict(self) -> Problem? {
-  if not @needs_base { return none }
+  var found: Problem? = none
   latest = history.latest_listed(@folder) catch _ { return none }
   for number in (@snapshot.number + 1)..(latest + 1) {
-    winner = history.read_manifest(@folder, number) catch _ { return none }
-    if @upkeep_conflict(winner) is some(conflict) { return conflict }
+    winner = history.read_manifest(@folder, number) catch _ { break }
+    conflict = @upkeep_conflict(winner) else continue
+    if winner.change.action is :expire { return conflict }
+    found = conflict
   }
 
-  none
+  found
 }

@@ -5,16 +5,32 @@ import ./history
 import ./manifest { Snapshot }
 import ./row_files { names_of }
 
-// A file on the disk, with a name that a job could have given it.
-pub data Entry { name: Text, size: Int }
+// A row file or a draft manifest on the disk, with a name that a job could have given it.
+pub data Entry { name: Text, is_draft: Bool, size: Int, modified: Moment }
 
-pub fn Entry.path(self, folder: Path) -> Path { row_files.path_of(folder, @name) }
+pub fn Entry.path(self, folder: Path) -> Path {
+  if @is_draft { "{folder}/manifests/{@name}" } else { row_files.path_of(folder, @name) }
+}
 
 pub fn list_entries(folder: Path) -> List<Entry> {
-  listed = io.list("{folder}/rows") catch io.Error { reason: :missing, .. } { [] }
-  listed
-    .filter(file => job_number(file.name) is not none)
-    .map(file => Entry { name: file.name, size: file.stat.size })
+  entries =
+    entries_in("{folder}/rows", is_draft: false) + entries_in("{folder}/manifests", is_draft: true)
+  entries.filter(entry => entry.has_job_name())
+}
+
+fn entries_in(subfolder: Path, is_draft: Bool) -> List<Entry> {
+  listed = io.list(subfolder) catch io.Error { reason: :missing, .. } { [] }
+  listed.map(file => Entry {
+    name: file.name,
+    is_draft,
+    size: file.stat.size,
+    modified: file.stat.modified.moment(),
+  })
+}
+
+fn Entry.has_job_name(self) -> Bool {
+  if not @is_draft { return job_number(@name) is not none }
+  @name.strip_prefix("draft-") is some(rest) and job_number(rest) is some(number) and number >= 1
 }
 
 // Returns the N of a name `ID-N`, if it's spelled just as a job would have spelled it.
@@ -24,19 +40,39 @@ fn job_number(name: Str) -> Int? {
   if name == "{uuid.v4(id.bytes())}-{number}" { number } else { none }
 }
 
-// Returns the entries that only expired manifests list, as of the snapshot `latest`.
-pub fn find(folder: Path, latest: Snapshot, entries: [Entry]) -> List<Entry> {
+// The entries that no unexpired manifest lists.
+pub data Garbage {
+  expired: List<Entry>,    // An expired manifest lists them.
+  abandoned: List<Entry>,  // A sweep manifest names them, so no job can commit them any more.
+  unknown: List<Entry>,    // No manifest names them, but a running job may still commit them.
+}
+
+pub fn Garbage.removable(self) -> List<Entry> { @expired + @abandoned }
+
+// Sorts out the entries as of the snapshot `latest`.
+pub fn find(folder: Path, latest: Snapshot, entries: [Entry]) -> Garbage {
   needed = needed_names(folder, latest)
-  var unknown = Set.of(entries.map(entry => entry.name)).difference(needed)
+  unneeded = entries.filter(entry => not needed.has(entry.name))
+  var unknown = Set.of(unneeded.map(entry => entry.name)), abandoned = Set<Text>()
 
   // A file that was ever in the table, and isn't now, is named by the commit that removed it.
   for earlier in reverse 1..latest.number {
     if unknown.is_empty() { break }
     change = history.read_manifest(folder, earlier + 1).change
     for file in change.removed { _ = unknown.swap_remove(file.name) }
+    for name in change.leftovers() {
+      if unknown.has(name) { abandoned.add(name) }
+      _ = unknown.swap_remove(name)
+    }
   }
 
-  entries.filter(entry => not needed.has(entry.name) and not unknown.has(entry.name))
+  Garbage {
+    expired: unneeded.filter(
+      entry => not unknown.has(entry.name) and not abandoned.has(entry.name)
+    ),
+    abandoned: unneeded.filter(entry => abandoned.has(entry.name)),
+    unknown: unneeded.filter(entry => unknown.has(entry.name)),
+  }
 }
 
 // The files that the unexpired manifests list.

@@ -220,6 +220,9 @@ pub fn try_claim(folder: Path, manifest: Manifest, previous_job: Uuid?) -> Bool 
     if previous_job is some(id) { confirm(folder, manifest.number - 1, id) }
   } catch e {
     discard_draft(draft)
+
+    // A sweep may have taken the draft, but only once this number had been committed.
+    if e is io.Error { reason: :missing, .. } and is_taken(folder, manifest) { return false }
     fail e
   }
 
@@ -236,6 +239,14 @@ pub fn try_claim(folder: Path, manifest: Manifest, previous_job: Uuid?) -> Bool 
   attempt is :won
 }
 
+fn is_taken(folder: Path, manifest: Manifest) -> Bool {
+  winner = read_manifest(folder, manifest.number) catch io.Error { reason: :missing, .. } {
+    return false
+  }
+
+  winner.job.id != manifest.job.id
+}
+
 fn write_draft(draft: Path, manifest: Manifest) {
   file = io.create_new(draft, replacing: none)
   file.add(manifest.encode())
@@ -248,7 +259,9 @@ fn publish(folder: Path, draft: Path, manifest: Manifest) -> Attempt {
   file_details.make_hard_link(draft, manifest_path(folder, manifest.number)) catch e {
     discard_draft(draft)
     if e.reason is :unsupported { return :no_links }
-    if e.reason is not :exists { fail e }
+
+    // As above, a draft that's missing may have been swept after the number was taken.
+    if e.reason is not :exists | :missing { fail e }
 
     // A network disk that repeats a request can say that a name is taken when this job took it.
     if read_manifest(folder, manifest.number).job.id != manifest.job.id { return :lost }

@@ -164,7 +164,7 @@ fn run(arguments: Options) {
       run_job(folder, on_latest(how.label), (edit job) => { upkeep.pin(edit job, name, number) })
     :unpin(name, how) =>
       run_job(folder, on_latest(how.label), (edit job) => { upkeep.unpin(edit job, name) })
-    :sweep(how) => sweep.sweep(folder, how.dry_run)
+    :sweep(how) => sweep.sweep(folder, how.leftovers.map(hours => 1h * hours), how.dry_run)
     :scan(query) => {
       (snapshot, filter) = open_query(folder, query)
       reports.print_rows(folder, snapshot, filter) catch e {

@@ -536,6 +536,7 @@ fn has_draft() -> Bool {
 
 // Starts a job, and returns while it waits for its draft manifest to be synced.
 fn start_stalled(job: Str) -> HostProcess {
+  expect not has_draft()
   set_disk_fault(:slow(10s))
   process = start_command("t {job}")
   wait_for(5m, () => has_draft())
@@ -776,13 +777,14 @@ test "a second --where or --base doesn't replace the first" with scenarios {
 }
 
 test "every command refuses a second value for an option" with scenarios {
-  (command, option) = match each(0..7) {
+  (command, option) = match each(0..8) {
     0 => ("create id:int", each("--rule id", "--file-size 9"))
     1 => (each("scan", "explain", "files"), each("--at 2", "--where true"))
     2 => ("tidy", each("--where true", "--label a", "--base 3"))
     3 => (each("append", "overwrite true"), "--rows 1")
     4 => (each("drop name", "expire --before 2", "pin a 2", "unpin a"), "--label a")
     5 => ("expire", each("--before 2", "--days 1"))
+    6 => ("sweep", "--leftovers 1")
     else => (
       each("append", "overwrite true", "delete true", "set-rule id"),
       each("--label a", "--base 3"),
@@ -1502,5 +1504,157 @@ test "a file that's missing from an unexpired manifest is still damage" with sce
     for command in ["scan", "scan --at 2", "tidy --base 3", "delete id=1"] {
       expect run_command("t {command}").exit_code == 1
     }
+  })
+}
+
+const dead_job = "7f0f71cf-f841-469d-8d68-b6b9f40395dc"
+
+// Adds a row file and a draft, of 16 bytes in all.
+fn leave_leftovers() {
+  write_file("t/rows/{dead_job}-0", "left over\n")
+  write_file("t/manifests/draft-{dead_job}-4", "draft\n")
+}
+
+test "--leftovers also removes what killed jobs left, after a commit" with scenarios {
+  with_table(() => {
+    stored = stored_row_files()
+    leave_leftovers()
+    expect tool("sweep") == "removed 0 files, 0 bytes\n"
+    expect tool("sweep --leftovers 0 --dry-run") == "would remove 2 files, 16 bytes\n"
+    expect tool("sweep --leftovers 0") == "committed manifest 3\nremoved 2 files, 16 bytes\n"
+    expect stored_row_files() == stored and not has_draft()
+    expect tool("sweep --leftovers 0") == "removed 0 files, 0 bytes\n"
+    expect log_without_times()[3..] == [`3,sweep,"",0,0`] and ids() == "1 2 3"
+    expect refusal("sweep --leftovers -1").starts_with("2 --leftovers ")
+  })
+}
+
+test "a leftover is kept until it's old enough" with scenarios {
+  with_table(() => {
+    leave_leftovers()
+    move_clock(119m)
+    for hours in [2, Int.max_value()] {
+      expect tool("sweep --leftovers {hours}") == "removed 0 files, 0 bytes\n"
+    }
+
+    move_clock(1m)
+    expect tool("sweep --leftovers 2") == "committed manifest 3\nremoved 2 files, 16 bytes\n"
+  })
+}
+
+test "a sweep leaves alone any name that no job would write" with scenarios {
+  with_table(() => {
+    strays = [
+      "rows/notes.txt",
+      "rows/{dead_job}",
+      "rows/{dead_job}-",
+      "rows/{dead_job}-01",
+      "rows/{dead_job}-+1",
+      "rows/{dead_job}--1",
+      "rows/{dead_job}-0.bak",
+      "rows/{dead_job.upper_ascii()}-0",
+      "rows/{dead_job.replace("-4", "-1")}-0",
+      "rows/draft-{dead_job}-4",
+      "rows/old/{dead_job}-0",
+      "manifests/{dead_job}-4",
+      "manifests/draft-notes",
+      "manifests/draft-{dead_job}-0",
+      "manifests/draft-{dead_job}-04",
+      "{dead_job}-0",
+    ]
+
+    for stray in strays { write_file("t/{stray}", "keep me") }
+    expect tool("sweep --leftovers 0") == "removed 0 files, 0 bytes\n"
+    expect strays.all(stray => read_file_bytes("t/{stray}") is not none)
+  })
+}
+
+fn swept_by(number: Int) -> Text {
+  "3 conflict: manifest {number} swept a row file of this job's as a leftover"
+}
+
+test "a job that loses a new file to a sweep has a conflict, before its sync or after"
+    with scenarios {
+  with_tiny_files(() => {
+    job = start_waiting("append", "8,cy,\n")
+    expect tool("sweep --leftovers 0").starts_with("committed manifest 3\nremoved 1 file, ")
+    job.type_text("9,cy,\n")
+    expect finish(job) == 3 and job.stderr().contains("manifest 3 swept")
+
+    write_file("in.csv", "{header}8,cy,\n")
+    expect after_losing("append in.csv", ["sweep --leftovers 0"]) == swept_by(4)
+    expect after_losing("overwrite true in.csv", ["sweep --leftovers 0", "expire --before 5"])
+      == expired_base(4, 5)
+    expect table_state() == "6: 1 in 1" and stored_row_files().size == 1
+  })
+}
+
+test "a job that loses only its draft to a sweep, or nothing, commits" with scenarios {
+  with_table(() => {
+    expect after_losing("set-rule id", ["sweep --leftovers 0"]) == "0 committed manifest 4"
+    leave_leftovers()
+    _ = tool("sweep --leftovers 0")
+    expect tool("overwrite 'id in (2, 8)' january.csv --base 2") == "committed manifest 6\n"
+  })
+}
+
+test "a job retries if its draft is swept just before it's linked" with scenarios {
+  with_table(() => {
+    job = start_stalled("set-rule id")
+    set_disk_fault(:stalled("t/manifests/0000000002"))
+    wait(1m)
+    job.signal(:stop)
+    set_disk_fault(:ok)
+    expect tool("sweep --leftovers 0").starts_with("committed manifest 3\nremoved 1 file, ")
+    job.signal(:cont)
+    expect job.wait_for_exit(1h) == 0 and job.stdout() == "committed manifest 4\n"
+  })
+}
+
+test "a sweep spares a leftover whose job commits first, even if it's then replaced"
+    with scenarios {
+  with_tiny_files(() => {
+    job = start_waiting("append", "8,cy,\n")
+    sweeper = start_stalled("sweep --leftovers 0")
+    expect finish(job) == 0
+    if each(true, false) { _ = tool("delete id=8") }
+    expect sweeper.wait_for_exit(1h) == 0
+    expect sweeper.stdout().ends_with("\nremoved 0 files, 0 bytes\n") and ids("--at 3") == "1 8"
+  })
+}
+
+test "whatever fails in a sweep of leftovers, no job commits one, and the next sweep finishes"
+    with scenarios {
+  with_tiny_files(() => {
+    write_file("in.csv", "{header}8,cy,\n")
+    job = start_stalled("append in.csv")
+    job.signal(:stop)
+    leave_leftovers()
+    move_clock(24h * 365)  // So they're still old if a fault sets the clock back.
+    _ = simulate(() => run_command("t sweep --leftovers 0"))
+    is_committed = tool("latest") == "3\n"
+    job.signal(:cont)
+    if job.wait_for_exit(1h) == 0 { expect not is_committed and ids() == "1 8" }
+    expect is_committed or read_file_bytes("t/rows/{dead_job}-0") is not none
+
+    _ = tool(if is_committed { "sweep" } else { "sweep --leftovers 0" })
+    main_host().edit_disk(disk => disk.restart(0))
+    expect read_file_bytes("t/rows/{dead_job}-0") is none
+    expect read_file_bytes("t/manifests/draft-{dead_job}-4") is none
+    expect ids() is "1" | "1 8"
+  })
+}
+
+test "however a job and two sweeps overlap, it either commits its rows or has a conflict"
+    with scenarios {
+  (job, rows_after) =
+    each(("append january.csv", "1 1 2 3 4 8"), ("delete id=2", "1 1 3 4"), ("tidy", "1 1 2 3 4"))
+  with_untidy_table(() => {
+    leave_leftovers()
+    commands: List<Text> = ["t {job}", "t sweep --leftovers 0", "t sweep --leftovers 0"]
+    outcomes = simulate(only: [], () => tasks.map_index(3, at => run_command(commands[at])))
+    expect outcomes[0].exit_code is 0 | 3 and outcomes[1..].all(outcome => outcome.exit_code == 0)
+    expect ids() == if outcomes[0].exit_code == 0 { rows_after } else { "1 1 2 3 4" }
+    expect not has_draft() and not stored_names().has("{dead_job}-0")
   })
 }

@@ -34,6 +34,7 @@ pub type Action =
   | expire
   | pin
   | unpin
+  | sweep
 
 // What one commit does to the table.
 pub data Change {
@@ -51,6 +52,10 @@ pub fn Change.is_empty(self) -> Bool {
 }
 
 pub fn Change.new_files(self) -> List<RowFile> { @rewritten + @inserted }
+
+pub fn Change.leftovers(self) -> List<Text> {
+  if @upkeep is some(:sweep(names)) { names } else { [] }
+}
 
 // The table's files after this change, if they were `files` before it.
 pub spec fn Change.applied_to(self, files: [RowFile]) -> [RowFile] {

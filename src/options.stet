@@ -60,7 +60,8 @@ pub data Expire {
 pub type Count = Int where it >= 0
 
 pub data Sweep {
-  dry_run: Bool,  // only print how much would be removed
+  leftovers: Count?,  // also remove what killed jobs left, if it's at least this many hours old
+  dry_run: Bool,      // only print how much would be removed
 }
 
 pub data Read {
@@ -75,5 +76,5 @@ pub Expected is cli.Cli
 pub Labeled is cli.Cli
 pub Tidy is cli.Cli { filter as "--where FILTER" }
 pub Expire is cli.Cli { days as "--days D" }
-pub Sweep is cli.Cli
+pub Sweep is cli.Cli { leftovers as "--leftovers HOURS" }
 pub Read is cli.Cli { filter as "--where FILTER" }

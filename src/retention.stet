@@ -5,7 +5,11 @@ pub data Retention { cutoff: Positive = 1, pins: List<Pin> = [] }
 pub data Pin { name: Text, number: Positive }
 
 // What a commit that changes no rows does to the table's history.
-pub type Upkeep = expire(before: Positive) | pin(Pin) | unpin(Pin)
+pub type Upkeep =
+  | expire(before: Positive)
+  | pin(Pin)
+  | unpin(Pin)
+  | sweep(leftovers: List<Text>)  // No later commit may add the files with these names.
 
 pub fn Retention.has_expired(self, number: Int) -> Bool {
   number < @cutoff and not @pins.any(pin => pin.number == number)
@@ -24,6 +28,7 @@ pub fn Retention.allows(self, upkeep: Upkeep, latest: Int) -> Bool {
     :pin(pin) =>
       @pin_named(pin.name) is none and pin.number <= latest and not @has_expired(pin.number)
     :unpin(pin) => @pins.has(pin)
+    :sweep(_) => true
   }
 }
 
@@ -44,5 +49,6 @@ pub fn Retention.apply(edit self, upkeep: Upkeep) {
     :expire(before) => @cutoff = before
     :pin(pin) => @pins.push(pin)
     :unpin(pin) => @pins.retain(other => other != pin)
+    :sweep(_) => {}
   }
 }

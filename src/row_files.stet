@@ -158,6 +158,8 @@ pub fn Writer.has_just(self, files: [RowFile]) -> Bool {
   are_distinct(files) and names_of(files) == @names
 }
 
+pub fn Writer.has_any(self, names: [Text]) -> Bool { names.any(name => @names.has(name)) }
+
 // Makes all the files so far survive a power cut. A sync passes over a missing file, so this also
 // fails if one of those that are `kept` has gone or changed its size.
 pub fn Writer.sync(edit self, kept: [RowFile]) {

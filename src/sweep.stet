@@ -1,20 +1,43 @@
 // Sweeping, which is the only way that a committed row file leaves the disk. It needs no lock,
 // since a manifest that has expired never comes back.
 import io
+import ./commit
 import ./garbage { Entry }
 import ./history { Loaded }
+import ./manifest { Change }
 import ./problem { Problem }
 import ./reports
 
-pub fn sweep(folder: Path, is_dry_run: Bool) {
+// With a `leftover_age`, it also removes the files of that age that no manifest lists.
+pub fn sweep(folder: Path, leftover_age: Duration?, is_dry_run: Bool) {
   entries = garbage.list_entries(folder)
+  now = Clock.now()
   latest = history.load(folder, none)
-  doomed = garbage.find(folder, latest.snapshot, entries)
+  found = garbage.find(folder, latest.snapshot, entries)
   if is_dry_run {
+    doomed = found.removable() + old_entries(found.unknown, leftover_age, now)
     io.write_stdout("would remove {describe(doomed)}\n")
-  } else {
-    remove_all(folder, latest, doomed)
+    return
   }
+
+  leftovers = old_entries(found.abandoned + found.unknown, leftover_age, now)
+  if leftovers.is_empty() { return remove_all(folder, latest, found.removable()) }
+
+  // A file's age can't show that its job is dead. So this looks again after its commit, when each
+  // leftover either has been listed by a winner or never will be.
+  abandon(folder, latest, leftovers)
+  later = history.load(folder, none)
+  remove_all(folder, later, garbage.find(folder, later.snapshot, entries).removable())
+}
+
+fn old_entries(entries: [Entry], min_age: Duration?, now: Moment) -> List<Entry> {
+  entries.filter(entry => min_age is some(age) and now - entry.modified >= age)
+}
+
+// Commits a manifest that's a conflict for any job that hasn't yet committed one of these files.
+fn abandon(folder: Path, latest: Loaded, leftovers: [Entry]) {
+  change = Change { action: :sweep, upkeep: :sweep(leftovers.map(entry => entry.name)) }
+  reports.print_outcome(commit.run(folder, latest, "", (edit job) => job.commit((_, _) => change)))
 }
 
 fn remove_all(folder: Path, latest: Loaded, doomed: [Entry]) {
@@ -32,8 +55,9 @@ fn remove_all(folder: Path, latest: Loaded, doomed: [Entry]) {
     removed.push(entry)
   }
 
-  // This is needed even if nothing was removed, since a killed sweep may not have got this far.
+  // These are needed even if nothing was removed, since a killed sweep may not have got this far.
   io.sync("{folder}/rows")
+  history.sync(folder)
   reports.print_done("removed {describe(removed)}")
   if removed.size < doomed.size {
     fail Problem.unfinished("the sweep left {count_files(doomed.size - removed.size)}")
