@@ -362,6 +362,11 @@ fn try_random_job(edit rng: Rng, edit versions: List<Version>, full_size: Int) {
 
   expect scanned_lines("") == sorted_lines(versions[versions.size - 1].rows)
   (at, condition) = (rng.below(versions.size), random_condition(edit rng))
+  if not versions[versions.size - 1].can_read(at + 1) {
+    expect refusal("scan --at {at + 1}") == expired(at + 1)
+    return
+  }
+
   expect scanned_lines("--at {at + 1} --where \"{condition.sql()}\"")
     == sorted_lines(versions[at].rows.filter(row => condition.selects(row)))
 }
@@ -401,7 +406,12 @@ fn is_conflict(versions: [Version], winner: Int, needed: [Condition]) -> Bool {
   })
 }
 
-// An append, a delete or an overwrite is refused exactly when a winner is a conflict.
+fn is_expiry_conflict(message: Str) -> Bool {
+  message.starts_with("3 ") and message.contains("expired")
+}
+
+// An append, a delete or an overwrite is refused exactly when it needs rows from before the cutoff,
+// or a winner is a conflict.
 fn try_random_write(edit rng: Rng, edit versions: List<Version>, base: Int) {
   var command = "append", added = random_rows(edit rng), deleting: Condition? = none
   var needed = List<Condition>()
@@ -423,7 +433,9 @@ fn try_random_write(edit rng: Rng, edit versions: List<Version>, base: Int) {
   input = sorted_lines(added).join("\n")
   next = versions[versions.size - 1].next(added, deleting)
   winners = List.filled_by(versions.size - base, at => base + at + 1)
-  if winners.first_where(number => is_conflict(versions, number, needed)) is some(winner) {
+  if not needed.is_empty() and base < next.cutoff {
+    expect is_expiry_conflict(refusal(command, input))
+  } else if winners.first_where(number => is_conflict(versions, number, needed)) is some(winner) {
     expect refusal(command, input).starts_with("3 conflict: manifest {winner} ")
   } else if next.added.is_empty() and next.deleted.is_empty() {
     expect tool(command, input) == "nothing to change in manifest {versions.size}\n"
@@ -437,6 +449,11 @@ fn try_random_write(edit rng: Rng, edit versions: List<Version>, base: Int) {
 // settle whether a tidy is refused, by which winner, and otherwise just which files it replaces.
 fn try_tidy(edit versions: List<Version>, base: Int, tidying: Tidying) {
   command = "tidy --base {base} {if tidying.regroups { "--regroup" } else { "" }}"
+  if base < versions[versions.size - 1].cutoff {
+    expect is_expiry_conflict(refusal(command))
+    return
+  }
+
   var files = listed_files(base), chosen = tidying.choose(files, versions[base - 1].rule)
   var followed = copy chosen
   for winner in (base + 1)..=versions.size {
@@ -1657,4 +1674,80 @@ test "however a job and two sweeps overlap, it either commits its rows or has a 
     expect ids() == if outcomes[0].exit_code == 0 { rows_after } else { "1 1 2 3 4" }
     expect not has_draft() and not stored_names().has("{dead_job}-0")
   })
+}
+
+test "histories with expiry, pins and sweeps agree with the model" (seed: u32) with scenarios {
+  set_time_limit(120s)
+  scenarios.run(main, autostart: false, () => try_random_history(seed, start: 1))
+}
+
+test "histories with upkeep that pass a checkpoint agree with the model" with scenarios {
+  set_time_limit(120s)
+  seed = u32(each(0..12))
+  scenarios.run(main, autostart: false, () => try_random_history(seed, start: 88))
+}
+
+// Cheap commits fill the way to manifest `start`.
+fn try_random_history(seed: u32, start: Int) {
+  var rng = random.new(seed), versions: List<Version> = [Version {}]
+  full_size = create_random_table(edit rng)
+  while versions.size < start {
+    set_random_rule(edit rng, edit versions, base: versions.size)
+  }
+
+  for _ in 0..20 {
+    try_random_job(edit rng, edit versions, full_size)
+    try_random_upkeep(edit rng, edit versions)
+  }
+
+  check_sweep(versions)
+}
+
+fn try_random_upkeep(edit rng: Rng, edit versions: List<Version>) {
+  latest = versions.size
+  (name, number) = (["a", "b", "c"][rng.below(3)], latest + 1 - rng.below(min(latest + 1, 6)))
+  var next = versions[latest - 1].next(), command = "", is_valid = number <= latest
+  match rng.below(5) {
+    0 => {
+      command = "expire --before {number}"
+      next.cutoff = max(next.cutoff, number)
+    }
+    1 | 2 => {
+      command = "pin {name} {number}"
+      is_valid = is_valid and next.can_read(number) and not next.pins.has(name)
+      next.pins[name] = number
+    }
+    3 => {
+      command = "unpin {name}"
+      is_valid = next.pins.swap_remove(name) is not none
+    }
+    else => return check_sweep(versions)
+  }
+
+  if not is_valid {
+    expect refusal(command).starts_with("2 ")
+  } else if next.retention_lines() == versions[latest - 1].retention_lines() {
+    expect tool(command) == "nothing to change in manifest {latest}\n"
+  } else {
+    versions.push(next)
+    expect tool(command) == "committed manifest {latest + 1}\n"
+  }
+
+  expect retention_lines() == versions[versions.size - 1].retention_lines()
+}
+
+// A sweep leaves just the files of the manifests that can be read, and they keep their rows.
+fn check_sweep(versions: [Version]) {
+  numbers = List.filled_by(versions.size, at => at + 1)
+  readable = numbers.filter(number => versions[versions.size - 1].can_read(number))
+  (kept, stored) = (sorted_names(files_of(readable)), stored_names())
+  sizes = stored.filter(name => not kept.has(name)).map(name => {
+    (read_file_bytes("t/rows/{name}") else panic("it's stored")).size
+  })
+
+  expect tool("sweep") == "removed {sizes.size.with_noun("file")}, {sizes.sum()} bytes\n"
+  expect stored_names() == kept
+  for number in readable {
+    expect scanned_lines("--at {number}") == sorted_lines(versions[number - 1].rows)
+  }
 }

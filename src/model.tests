@@ -110,16 +110,30 @@ pub data Version {
   deleted: List<ModelRow> = [],
   dropped: ListedFile? = none,
   rule: Text = "",
+  cutoff: Int = 1,
+  pins: Map<Text, Int> = Map(),
+}
+
+pub fn Version.can_read(self, number: Int) -> Bool {
+  number >= @cutoff or @pins.values().has(number)
+}
+
+// The lines that `show` ends with.
+pub fn Version.retention_lines(self) -> List<Text> {
+  var lines = List<Text>()
+  if @cutoff > 1 { lines.push("cutoff: {@cutoff}") }
+  lines + @pins.map((name, number) => "pin: {name} {number}").sorted()
 }
 
 pub fn Version.next(self, added: [ModelRow] = [], deleting: Condition? = none) -> Version {
   deleted = @rows.filter(row => deleting is some(condition) and condition.selects(row))
-  Version { rows: @rows.filter(row => not deleted.has(row)) + added, added, deleted, rule: @rule }
+  rows = @rows.filter(row => not deleted.has(row)) + added
+  Version { ..self, rows, added, deleted, dropped: none }
 }
 
 // The model can't tell which rows a file held, so it's told the lines that are left without it.
 pub fn Version.without(self, file: ListedFile, take left: List<Text>) -> Version {
-  var next = Version { dropped: file, rule: @rule }
+  var next = Version { dropped: file, rule: @rule, cutoff: @cutoff, pins: @pins }
   for row in @rows {
     if left.find(sorted_lines([row])[0]) is some(at) {
       _ = left.remove(at)
