@@ -46,3 +46,11 @@ IFS=, read -r name lost_rows _ < lost
 rm "t/rows/$name"
 table drop "$name"
 [ "$(table scan | wc -l)" -eq $(($(wc -l < found) - lost_rows)) ]
+
+# A sweep leaves just the files of the latest manifest and the pinned one.
+table pin loaded 2
+table expire --days 0
+table sweep
+{ table files; table files --at 2; } | grep -v '^file,' | cut -d, -f1 | sort -u > expected
+ls t/rows | diff expected -
+[ "$(table scan --at 2 | sort | cksum)" = "$(sort in.csv | cksum)" ]
