@@ -77,15 +77,14 @@ pub fn find(folder: Path, latest: Snapshot, entries: [Entry]) -> Garbage {
 
 // The files that the unexpired manifests list.
 fn needed_names(folder: Path, latest: Snapshot) -> Set<Text> {
-  retention = latest.retention
-  var snapshot = history.load(folder, retention.oldest_kept()).snapshot, needed = Set<Text>()
-  for number in snapshot.number..(retention.cutoff + 1) {
-    if retention.has_expired(number) { continue }
+  var snapshot = history.load(folder, latest.oldest_kept()).snapshot, needed = Set<Text>()
+  for number in snapshot.number..(latest.cutoff + 1) {
+    if latest.has_expired(number) { continue }
     history.advance(folder, edit snapshot, number)
     needed.add_all(names_of(snapshot.files))
   }
 
-  for number in retention.cutoff..latest.number {
+  for number in latest.cutoff..latest.number {
     needed.add_all(names_of(history.read_manifest(folder, number + 1).change.new_files()))
   }
 

@@ -171,7 +171,7 @@ pub fn refuse_expired(folder: Path, snapshot: Snapshot) {
     Log.line("warning: the commits after manifest {newest.number} can't be checked for expiry")
   }
 
-  if newest.retention.has_expired(snapshot.number) { fail expired(snapshot.number) }
+  if newest.has_expired(snapshot.number) { fail expired(snapshot.number) }
 }
 
 // Whether these are the changes up to the snapshot with this number, newest first.

@@ -55,7 +55,7 @@ pub fn drop(edit transaction: Transaction, name: Str) -> Outcome {
   transaction.commit((snapshot, _) => {
     if not snapshot.can_apply(change) {
       // The file may only have been missing because a sweep took it.
-      cutoff = snapshot.retention.cutoff
+      cutoff = snapshot.cutoff
       if base < cutoff { fail commit.expired_base(base, cutoff) }
       fail Problem.conflict("conflict: another job has taken row file {name} out of the table")
     }

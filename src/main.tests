@@ -1102,6 +1102,17 @@ fn commit_up_to(number: Int) {
   while tool("latest") != "{number}\n" { _ = tool("set-rule 'month(day)'") }
 }
 
+test "a checkpoint keeps the form that earlier builds read, until it has a cutoff or a pin"
+    with scenarios {
+  with_history(() => {
+    commit_up_to(101)
+    for number in [1, 101] {
+      contents = stored_manifest(number).encode()
+      expect ["cutoff", "pins", "upkeep"].all(field => not contents.contains(field))
+    }
+  })
+}
+
 test "the cutoff and the pins outlast a checkpoint" with scenarios {
   with_history(() => {
     commit_up_to(each(98..=101))

@@ -4,14 +4,13 @@ import json { Json }
 import uuid { Uuid }
 import ./filter { Filter }
 import ./filter_syntax
-import ./retention { Retention, Upkeep }
 import ./row_files { RowFile, are_distinct, lists, names_of, total_fingerprint, total_rows }
 import ./rule { Positive, Rule }
 import ./schema { Schema }
 import ./stored { Stored }
 import ./value { Row }
 
-part manifest_proofs
+part manifest_proofs, retention
 
 // The whole table, as of the manifest with this number.
 pub data Snapshot {
@@ -20,8 +19,12 @@ pub data Snapshot {
   rule: Rule,           // This groups new rows. Each file records its own.
   full_size: Positive,  // The size in bytes at which a row file is closed.
   files: List<RowFile>,
-  retention: Retention = Retention {},
+  cutoff: Positive = 1,  // Manifests before this have expired, unless they're pinned.
+  pins: List<Pin> = [],
 }
+
+// Earlier builds refuse a field that they don't know, so these are only written once they're used.
+Snapshot is Json { omits_defaults = true }
 
 pub type Action =
   | create
@@ -159,10 +162,6 @@ pub fn Snapshot.can_apply(self, change: Change) -> Bool {
     and (change.removed.is_empty() or names_of(@files).has_all(names_of(change.removed)))
 }
 
-pub fn Snapshot.allows(self, upkeep: Upkeep?) -> Bool {
-  upkeep is not some(step) or @retention.allows(step, @number)
-}
-
 // Whether a table's snapshots, in order from the first, include this one.
 pub spec fn Snapshot.is_in(self, snapshots: [Snapshot]) -> Bool {
   snapshots.get(@number - 1) == self
@@ -173,7 +172,8 @@ pub spec fn Snapshot.follows(self, previous: Snapshot, change: Change) -> Bool {
   @number == previous.number + 1
     and @files == change.applied_to(previous.files)
     and @rule == (change.new_rule else previous.rule)
-    and @retention.follows(previous.retention, change.upkeep)
+    and @cutoff == previous.cutoff_after(change.upkeep)
+    and @pins == previous.pins_after(change.upkeep)
     and @schema == previous.schema
     and @full_size == previous.full_size
 }
@@ -197,7 +197,7 @@ pub fn Snapshot.apply(edit self, change: Change) {
 
   @files.append(change.new_files())
   if change.new_rule is some(rule) { @rule = rule }
-  if change.upkeep is some(upkeep) { @retention.apply(upkeep) }
+  if change.upkeep is some(upkeep) { @apply_upkeep(upkeep) }
   @number += 1
 }
 
@@ -205,18 +205,13 @@ pub fn Snapshot.apply(edit self, change: Change) {
 // would silently hide its rows.
 pub fn Manifest.encode(self) -> Text {
   body = json.encode(self)
-  has_retention = @checkpoint is some(snapshot) and snapshot.retention != Retention {}
-  "{body}\n{checksum_line(body)}{if has_retention { retention_mark } else { "" }}"
+  "{body}\n{checksum_line(body)}"
 }
-
-// A build from before `expire` would skip a checkpoint's cutoff and pins, and leave them out of the
-// next one. This last line makes it refuse the manifest instead.
-const retention_mark = "has retention\n"
 
 // Returns none if the contents are damaged.
 pub fn Manifest.decode(contents: [u8]) -> Manifest? {
   (body, some(rest)) = contents.cut('\n') else return none
-  if (rest.strip_suffix(retention_mark) else rest) != checksum_line(body).bytes { return none }
+  if rest != checksum_line(body).bytes { return none }
   json.decode_saved<Manifest>(body) catch _ { return none }
 }
 

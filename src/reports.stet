@@ -103,8 +103,8 @@ pub fn print_summary(snapshot: Snapshot) {
     print("rule: {describe_rule(snapshot.rule, snapshot.schema)}\n")
     print("files: {snapshot.files.size}\n")
     print("rows: {total_rows(snapshot.files)}\n")
-    if snapshot.retention.cutoff > 1 { print("cutoff: {snapshot.retention.cutoff}\n") }
-    for pin in snapshot.retention.pins.sorted_by(each_pin => each_pin.name[..]) {
+    if snapshot.cutoff > 1 { print("cutoff: {snapshot.cutoff}\n") }
+    for pin in snapshot.pins.sorted_by(each_pin => each_pin.name[..]) {
       print("pin: {pin.name} {pin.number}\n")
     }
   })

@@ -1,7 +1,6 @@
-// Which manifests can still be read, and the commits that change that. This touches no files.
-import ./rule { Positive }
+// Which manifests can still be read, and the commits that change that.
+part of manifest
 
-pub data Retention { cutoff: Positive = 1, pins: List<Pin> = [] }
 pub data Pin { name: Text, number: Positive }
 
 // What a commit that changes no rows does to the table's history.
@@ -11,40 +10,40 @@ pub type Upkeep =
   | unpin(Pin)
   | sweep(leftovers: List<Text>)  // No later commit may add the files with these names.
 
-pub fn Retention.has_expired(self, number: Int) -> Bool {
+pub fn Snapshot.has_expired(self, number: Int) -> Bool {
   number < @cutoff and not @pins.any(pin => pin.number == number)
 }
 
-pub fn Retention.oldest_kept(self) -> Positive {
+pub fn Snapshot.oldest_kept(self) -> Positive {
   min(@cutoff, @pins.map(pin => pin.number).min() else @cutoff)
 }
 
-pub fn Retention.pin_named(self, name: Str) -> Pin? { @pins.first_where(pin => pin.name == name) }
+pub fn Snapshot.pin_named(self, name: Str) -> Pin? { @pins.first_where(pin => pin.name == name) }
 
-// Whether this may be committed after the manifest `latest`.
-pub fn Retention.allows(self, upkeep: Upkeep, latest: Int) -> Bool {
+// Whether the next manifest may do this.
+pub fn Snapshot.allows(self, upkeep: Upkeep?) -> Bool {
   match upkeep {
-    :expire(before) => @cutoff < before <= latest
-    :pin(pin) =>
-      @pin_named(pin.name) is none and pin.number <= latest and not @has_expired(pin.number)
-    :unpin(pin) => @pins.has(pin)
-    :sweep(_) => true
+    some(:expire(before)) => @cutoff < before <= @number
+    some(:pin(pin)) =>
+      @pin_named(pin.name) is none and pin.number <= @number and not @has_expired(pin.number)
+    some(:unpin(pin)) => @pins.has(pin)
+    some(:sweep(_)) | none => true
   }
 }
 
-// Whether this is just what the upkeep makes of the previous state.
-pub spec fn Retention.follows(self, previous: Retention, upkeep: Upkeep?) -> Bool {
-  @cutoff == (if upkeep is some(:expire(before)) { before } else { previous.cutoff })
-    and @pins == match upkeep {
-      some(:pin(pin)) => previous.pins + [pin]
-      some(:unpin(pin)) => previous.pins.filter(other => other != pin)
-      else => previous.pins
-    }
+spec fn Snapshot.cutoff_after(self, upkeep: Upkeep?) -> Int {
+  if upkeep is some(:expire(before)) { before } else { @cutoff }
 }
 
-pub fn Retention.apply(edit self, upkeep: Upkeep) {
-  claim @follows(old self, upkeep)
+spec fn Snapshot.pins_after(self, upkeep: Upkeep?) -> [Pin] {
+  match upkeep {
+    some(:pin(pin)) => @pins + [pin]
+    some(:unpin(pin)) => @pins.filter(other => other != pin)
+    else => @pins
+  }
+}
 
+fn Snapshot.apply_upkeep(edit self, upkeep: Upkeep) {
   match upkeep {
     :expire(before) => @cutoff = before
     :pin(pin) => @pins.push(pin)

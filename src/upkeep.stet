@@ -1,15 +1,14 @@
 // The jobs that decide which manifests are kept.
 import ./commit { Outcome, Transaction }
 import ./history
-import ./manifest { Change }
+import ./manifest { Change, Pin }
 import ./problem { Problem }
-import ./retention { Pin }
 import ./rule { Positive }
 
 pub fn expire(edit transaction: Transaction, before: Positive) -> Outcome {
   history.refuse_future(before, transaction.snapshot.number)
   transaction.commit((snapshot, _) => {
-    raises = before > snapshot.retention.cutoff
+    raises = before > snapshot.cutoff
     Change { action: :expire, upkeep: if raises { :expire(before) } else { none } }
   })
 }
@@ -32,16 +31,16 @@ pub fn pin(edit transaction: Transaction, name: Str, number: Positive) -> Outcom
     fail Problem.invalid("a pin's name has to be ASCII letters, digits, - and _")
   }
 
-  if transaction.snapshot.retention.pin_named(name) is some(taken) {
+  if transaction.snapshot.pin_named(name) is some(taken) {
     fail Problem.invalid("there's already a pin {name}, on manifest {taken.number}")
   }
 
   history.refuse_future(number, transaction.snapshot.number)
-  if transaction.snapshot.retention.has_expired(number) { fail history.expired(number) }
+  if transaction.snapshot.has_expired(number) { fail history.expired(number) }
 
   change = Change { action: :pin, upkeep: :pin(Pin { name, number }) }
   transaction.commit((snapshot, _) => {
-    if snapshot.retention.has_expired(number) {
+    if snapshot.has_expired(number) {
       fail Problem.conflict("conflict: manifest {number} expired while this job ran")
     }
 
@@ -59,8 +58,7 @@ fn is_pin_name(name: Str) -> Bool {
 }
 
 pub fn unpin(edit transaction: Transaction, name: Str) -> Outcome {
-  found = transaction.snapshot.retention.pin_named(name)
-    else fail Problem.invalid("there's no pin {name}")
+  found = transaction.snapshot.pin_named(name) else fail Problem.invalid("there's no pin {name}")
 
   change = Change { action: :unpin, upkeep: :unpin(found) }
   transaction.commit((snapshot, _) => {
