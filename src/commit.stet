@@ -93,6 +93,9 @@ pub fn Transaction.commit<E>(
       and latest <= number
   }
 
+  // Nor does it claim one until each of those has been checked for expiry and for swept files.
+  claim before history.try_claim(_, manifest) { (old self).is_clear_to(manifest.number - 1) }
+
   // Its manifest fits the table as the last winner left it, however stale the job's base was.
   claim before history.try_claim(_, manifest) {
     every snapshots: List<Snapshot> {
@@ -123,6 +126,9 @@ pub fn Transaction.commit<E>(
     invariant every snapshots: List<Snapshot> {
       if is_history(snapshots) and (old @snapshot).is_in(snapshots) { @snapshot.is_in(snapshots) }
     }
+
+    invariant (old self).is_checked_to(@snapshot.number)
+    invariant (old self).is_clear_to(@snapshot.number)
 
     @footprint.set_plan(change)
     @writer.sync(change.new_files())
@@ -156,12 +162,23 @@ spec fn Transaction.is_checked_to(self, latest: Int) -> Bool {
   }
 }
 
+spec fn Transaction.is_clear_to(self, latest: Int) -> Bool {
+  every number in (@snapshot.number + 1)..(latest + 1) {
+    any Transaction.upkeep_conflict(job, winner) returned none {
+      winner.number == number and job.base == @base and job.needs_base == @needs_base
+    }
+  }
+}
+
 fn Transaction.catch_up(edit self, latest: Int) {
   (start, start_job) = (@snapshot.number, @previous_job)
   while @snapshot.number < latest {
     invariant every snapshots: List<Snapshot> {
       if is_history(snapshots) and (old @snapshot).is_in(snapshots) { @snapshot.is_in(snapshots) }
     }
+
+    invariant (old self).is_checked_to(@snapshot.number)
+    invariant (old self).is_clear_to(@snapshot.number)
 
     winner = history.read_manifest(@folder, @snapshot.number + 1)
     if @upkeep_conflict(winner) is some(conflict) { fail conflict }

@@ -152,6 +152,11 @@ fn misplaced_checkpoint(number: Int) -> Problem {
 // Moves the snapshot forward to this manifest, by way of the last checkpoint if that's nearer.
 // After a failure, it's as far as it got.
 pub fn advance(folder: Path, edit snapshot: Snapshot, wanted: Positive) {
+  claim if succeeds { snapshot.number == max(wanted, old snapshot.number) }
+  claim every snapshots: List<Snapshot> {
+    if is_history(snapshots) and (old snapshot).is_in(snapshots) { snapshot.is_in(snapshots) }
+  }
+
   start = last_checkpoint(wanted)
   if start > snapshot.number and read_manifest(folder, start).checkpoint is some(checkpoint) {
     if checkpoint.number != start { fail misplaced_checkpoint(start) }
@@ -159,6 +164,10 @@ pub fn advance(folder: Path, edit snapshot: Snapshot, wanted: Positive) {
   }
 
   while snapshot.number < wanted {
+    invariant every snapshots: List<Snapshot> {
+      if is_history(snapshots) and (old snapshot).is_in(snapshots) { snapshot.is_in(snapshots) }
+    }
+
     snapshot.apply(read_manifest(folder, snapshot.number + 1).change)
   }
 }

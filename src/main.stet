@@ -46,6 +46,9 @@ claim before row_files.Writer.discard_except(_, _) {
 // The only other file that it removes is its draft manifest.
 claim never uses history.discard_draft except [history.try_claim]
 
+// The claims on a sweep cover every other removal.
+claim never uses sweep.remove except [sweep.sweep]
+
 // The claims on a commit and on a table's creation cover every way to add a manifest.
 claim never uses file_details.make_hard_link except [history.try_claim]
 claim never uses history.try_claim except [Transaction.commit, history.create]

@@ -53,3 +53,21 @@ proof fn removing_one_subtracts(
     removing_one_subtracts(files[..files.size - 1], removed, gone, stored, row)
   }
 }
+
+// No commit expires the latest manifest, or one that's pinned, unless it removes that very pin.
+pub proof fn kept_manifests_stay(previous: Snapshot, manifest: Manifest, next: Snapshot) {
+  require manifest.can_follow(previous), next.follows(previous, manifest.change)
+  require previous.cutoff <= previous.number
+  claim next.cutoff <= next.number and not next.has_expired(next.number)
+  claim every pin in previous.pins {
+    manifest.change.upkeep == :unpin(pin)
+      or (next.pins.has(pin) and not next.has_expired(pin.number))
+  }
+}
+
+// No commit brings back an expired manifest, whose files a sweep may be removing.
+pub proof fn expiry_is_final(previous: Snapshot, manifest: Manifest, next: Snapshot, number: Int) {
+  require manifest.can_follow(previous), next.follows(previous, manifest.change)
+  require previous.has_expired(number)
+  claim next.has_expired(number)
+}

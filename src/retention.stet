@@ -11,10 +11,14 @@ pub type Upkeep =
   | sweep(leftovers: List<Text>)  // No later commit may add the files with these names.
 
 pub fn Snapshot.has_expired(self, number: Int) -> Bool {
+  claim result == (number < @cutoff and every pin in @pins { pin.number != number })
+
   number < @cutoff and not @pins.any(pin => pin.number == number)
 }
 
 pub fn Snapshot.oldest_kept(self) -> Positive {
+  claim result <= @cutoff and every number in 1..result { @has_expired(number) }
+
   min(@cutoff, @pins.map(pin => pin.number).min() else @cutoff)
 }
 

@@ -10,6 +10,25 @@ import ./reports
 
 // With a `leftover_age`, it also removes the files of that age that no manifest lists.
 pub fn sweep(folder: Path, leftover_age: Duration?, is_dry_run: Bool) {
+  // It removes only what its last look at the manifests found removable, and only once those
+  // manifests are safe from a power cut.
+  claim before remove(_, entry) {
+    last garbage.find(_, _, _) returned found and found.removable().has(entry)
+  }
+
+  claim before remove(_, _) {
+    after history.latest_listed(_) returned _ { history.sync returned _ }
+  }
+
+  // It only succeeds if it has removed all of those.
+  claim if succeeds and not is_dry_run {
+    last garbage.find(_, _, _) returned found
+      and every entry in found.removable() { remove(_, entry) returned _ }
+  }
+
+  claim if is_dry_run { remove never called }
+  claim if is_dry_run or leftover_age is none { history.try_claim never called }
+
   entries = garbage.list_entries(folder)
   now = Clock.now()
   latest = history.load(folder, none)
@@ -41,12 +60,19 @@ fn abandon(folder: Path, latest: Loaded, leftovers: [Entry]) {
 }
 
 fn remove_all(folder: Path, latest: Loaded, doomed: [Entry]) {
+  claim if succeeds {
+    every entry in doomed { remove(_, entry) returned _ }
+  }
+
   // If a power cut could undo an expire, it would bring back manifests without their files.
   history.sync(folder)
   history.confirm(folder, latest.snapshot.number, latest.job_id)
 
   var removed = List<Entry>()
-  for entry in doomed {
+  for at, entry in doomed {
+    invariant removed.size <= at
+    invariant removed.size < at or every done in doomed[..at] { remove(_, done) returned _ }
+
     remove(folder, entry) catch e {
       Log.line("couldn't remove {e}")
       continue
@@ -64,7 +90,13 @@ fn remove_all(folder: Path, latest: Loaded, doomed: [Entry]) {
   }
 }
 
-fn remove(folder: Path, entry: Entry) { io.remove(entry.path(folder), durable: false) }
+fn remove(folder: Path, entry: Entry) {
+  claim never uses files except [io.remove]
+  claim before io.remove(path, _) { path == entry.path(folder) }
+  claim if succeeds { io.remove returned _ }
+
+  io.remove(entry.path(folder), durable: false)
+}
 
 fn describe(entries: [Entry]) -> Text {
   "{count_files(entries.size)}, {entries.sum(entry => entry.size)} bytes"
