@@ -50,17 +50,15 @@ pub fn drop(edit transaction: Transaction, name: Str) -> Outcome {
     fail Problem.invalid("row file {name} is sound, so it can't be dropped")
   }
 
-  change = Change { action: :drop, removed: [file], deleted: "true" }
   base = transaction.base
   transaction.commit((snapshot, _) => {
-    if not snapshot.can_apply(change) {
+    if not snapshot.files.any(listed => listed.name == name) {
       // The file may only have been missing because a sweep took it.
-      cutoff = snapshot.cutoff
-      if base < cutoff { fail commit.expired_base(base, cutoff) }
+      if base < snapshot.cutoff { fail commit.expired_base(base, snapshot.cutoff) }
       fail Problem.conflict("conflict: another job has taken row file {name} out of the table")
     }
 
-    change
+    Change { action: :drop, removed: [file], deleted: "true" }
   })
 }
 
