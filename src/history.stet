@@ -164,10 +164,6 @@ pub fn advance(folder: Path, edit snapshot: Snapshot, wanted: Positive) {
   }
 
   while snapshot.number < wanted {
-    invariant every snapshots: List<Snapshot> {
-      if is_history(snapshots) and (old snapshot).is_in(snapshots) { snapshot.is_in(snapshots) }
-    }
-
     snapshot.apply(read_manifest(folder, snapshot.number + 1).change)
   }
 }

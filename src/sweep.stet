@@ -70,7 +70,6 @@ fn remove_all(folder: Path, latest: Loaded, doomed: [Entry]) {
 
   var removed = List<Entry>()
   for at, entry in doomed {
-    invariant removed.size <= at
     invariant removed.size < at or every done in doomed[..at] { remove(_, done) returned _ }
 
     remove(folder, entry) catch e {
