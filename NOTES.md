@@ -67,12 +67,13 @@
 - Removing the newest manifests by hand isn't noticed. The table looks older, and their numbers are
   used again.
 - A scan that meets a damaged file exits with 1, but may already have printed other files' rows.
-- A command syncs the list of manifests before it reads one, for rule 6. If the disk fails that sync,
-  it warns and reads on.
+- A command syncs the list of manifests before it reads one, for rule 6. If the disk fails that
+  sync, it warns and reads on.
 - A job that has committed exits with 0, even if it can't print that it did.
 - A manifest's number is at least 1, so `expire --before 0` exits with 2, as `--at 0` does.
 - `expire --days` works out its N once, when it starts. It goes through the manifests in order from
-  the first, and one that's dated in the future counts as recent.
+  the first, and one that's dated in the future counts as recent. It exits with 1 if it meets a
+  damaged one, even before the cutoff.
 - An `expire` that loses to one that went as far has nothing to change.
 - A job reads or replaces rows if it's an overwrite, a delete or a tidy, or has a `--read`. If its
   base is before the cutoff, it has a conflict even if it had nothing to change. That's reported in
@@ -90,3 +91,4 @@
 - A sweep counts files by their sizes on the disk, and prints its count even if some couldn't be
   removed. Sweeps that overlap may both count a file.
 - A sweep removes nothing if it can't sync the list of manifests.
+- A file that's dated in the future isn't a leftover yet, even with `--leftovers 0`.

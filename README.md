@@ -2,7 +2,8 @@
 
 A table in a shared folder, which several batch jobs can append to, overwrite and tidy at once,
 with no server and no locks. Rows are kept in immutable files, grouped by a rule that can change
-without rewriting them. Each commit is a numbered manifest, and readers can choose any of them.
+without rewriting them. Each commit is a numbered manifest, and readers can choose any of them
+that hasn't expired.
 
 Build it with `stet build -o tmp/filetable`, and put that file on your PATH.
 
@@ -63,16 +64,59 @@ N rows and ends with a line ending. Without that, a job can't tell that its inpu
 | Exit code | Meaning |
 |-|-|
 | 0 | Done. |
-| 1 | A file is damaged, or couldn't be read or written. Nothing was committed. |
-| 2 | An argument or an input row is wrong. Nothing was committed. |
+| 1 | A file is damaged, or couldn't be read, written or removed. Nothing was committed, unless a sweep says so. |
+| 2 | An argument or an input row is wrong, or the manifest has expired. Nothing was committed. |
 | 3 | A conflict. Nothing was committed, so start the job over from the latest manifest. |
 | 4 | The disk failed during the commit. As after a kill, look in `log` before you run it again. |
+
+## Reclaiming space
+
+Old manifests keep their row files on the disk until you expire them and then sweep. Neither needs
+other jobs to stop. This nightly routine keeps 30 days of history, and every month's end:
+
+```sh
+set -e
+filetable orders overwrite "day = $(date +%F)" today.csv
+filetable orders tidy
+
+if [ "$(date -d tomorrow +%d)" = 01 ]; then
+  filetable orders pin "$(date +%Y-%m)" "$(filetable orders latest)"
+fi
+
+filetable orders expire --days 30 --label nightly
+filetable orders sweep --leftovers 48
+```
+
+- **`expire --before N`** moves the table's cutoff up to N. With `--days D`, N is the manifest
+  before the first one committed in the last D×24 hours, or else the latest. A manifest before the
+  cutoff has expired for good, unless it's pinned. `scan`, `explain` and `files` then exit with 2,
+  though `log` still lists it.
+- **`pin NAME N`** keeps manifest N readable until `unpin NAME`. A name is ASCII letters, digits,
+  `-` and `_`. `show` lists the cutoff and the pins.
+- **`sweep`** removes the row files that only expired manifests list. `--dry-run` just counts them.
+  If it can't remove one, it names that, removes the rest and exits with 1. The next sweep finishes
+  what a failed or killed one left.
+- **`sweep --leftovers HOURS`** also removes what killed jobs left, if it was last written at least
+  that long ago. It first commits a manifest that names those files, so a job that was only slow
+  has a conflict, and never commits a missing file. Choose more hours than your longest job takes.
+
+An overwrite, a delete, a tidy or a job with `--read` has a conflict once the cutoff has passed its
+base, even a pinned one. A scan whose manifest is swept as it runs exits with 2, and may already
+have printed some rows. Both say `expired`.
+
+To erase a customer's rows, delete them, expire the manifests before that commit, remove any pins on
+those, and run `sweep --leftovers 0`. **Filters, labels and group keys stay in the manifests,**
+which are never removed. So `delete "who = 'ann'"` keeps Ann's name for good, and so does a rule of
+`who`.
+
+Builds from before `expire` can't read a table once it has a commit by `expire`, `pin`, `unpin` or
+`sweep`, so update every job and reader first.
 
 ## When a row file is lost
 
 A command that needs a missing or damaged row file exits with 1, and names it. Restore it if you
-can. If you can't, `drop FILE` gives up its rows, by committing a manifest without it. FILE is a name
-as `files` prints it, beside the group that you may want to load again.
+can. If you can't, `drop FILE` gives up its rows, by committing a manifest without it. FILE is a
+name as `files` prints it, beside the group that you may want to load again.
 
 A drop exits with 2 if the file is sound or the latest manifest doesn't list it, and with 1 if it
 can't be read for another reason, such as permissions. Nothing is removed from the disk. Earlier
@@ -92,7 +136,9 @@ race tries again, unless a winner took its file out of the table, which is a con
 - On a disk without hard links, such as FAT or some shared folders, a table can be read, but a
   commit is refused with exit code 1.
 - Removing the newest manifests by hand isn't noticed. The table just looks older, and their numbers
-  are used again.
+  are used again. `sweep --leftovers` then takes their row files for leftovers.
+- If a manifest is damaged, earlier ones can still be read, with a warning, even if it had expired
+  them. A sweep or an `expire --days` that needs it exits with 1 until you restore it.
 
 ## What's proved and what's tested
 
@@ -110,15 +156,20 @@ is proved by itself. That the steps add up over a whole history of jobs is only 
 | A tidy's new files have each row as often as those that they replace, and it commits nothing else. | Which files it chooses. |
 | A delete or an overwrite replaces every file that it's given which has a matching row, and the copies have just the other rows, each as often. | That it's given the table's files, and still has every match after a winner has moved other rows. |
 | A job doesn't claim a number, or say that there's nothing to change, until every commit since its `--base` has passed the conflict check, for each `--read` and for the filter that it replaces. | Parsing the command line. Nothing can check that a job declared all that it read. |
-| That check refuses a winner if it added or deleted a row that matches those filters, or deleted from a file that a tidy is moving. Only a drop can be a conflict for another reason. | Telling it which files a tidy is moving, and that a job with no conflict goes on to commit. |
+| That check refuses a winner if it added or deleted a row that matches those filters, or deleted from a file that a tidy is moving. In that check, only a drop can be a conflict for another reason. | Telling it which files a tidy is moving, and that a job with no conflict goes on to commit. |
 | A winning drop is a conflict just when the job's filters can't skip that file, or the job is a tidy that's moving it. So a job passes only if no row that the file's group could hold matches its filters. | Telling the check which files a tidy is moving, and that it skips just what `files --where` would. |
 | A drop commits only the removal of the one file that was named, and only after finding it missing, or of the wrong size or checksum. | Its exit codes, and that it commits at all. |
 | A job with `--rows N` commits only if the row counts of the files that it adds come to N. | Reading CSV, noticing a cut in the last line, and that whole input is accepted. |
+| A job doesn't claim a number until every commit since its base has also passed the check for expiry and for swept files. | That check itself, and telling it which jobs read or replace rows. So it's only tested that no later commit lists a swept leftover. |
+| No commit expires the latest manifest or one that stays pinned, or brings back one that has expired. Only an `unpin` of it removes a pin. | That readers refuse just the expired manifests, and working out `--days`. |
+| A sweep removes no file that's listed by a manifest which was unexpired in the snapshot that it loaded. It only removes files that a commit took out of the table or named as leftovers, and only after syncing the manifests. | That it loads the latest snapshot, that the sync is enough for a power cut, and which files are old enough to be leftovers. |
+| A sweep only succeeds if it has removed each file that it found on the disk and that only expired manifests list. | Finding the files, telling the program's names from others, and that they stay gone after a power cut. |
+| A sweep with `--dry-run` removes and commits nothing, and one without `--leftovers` commits nothing. | Passing on those options, and what it prints. |
 | The files that a job's manifest removes are still in the table after the last winner. | That only one job can win each number. |
-| A commit changes just the files and the rule that it names, and its checkpoint is that result. If its new files have new names, no file is listed twice, and the table gains and loses just those files' rows. | That the names are new, which rests on random job ids and on creating files exclusively. |
+| A commit changes just the files, the rule, the cutoff and the pins that it names, and its checkpoint is that result. If its new files have new names, no file is listed twice, and the table gains and loses just those files' rows. | That the names are new, which rests on random job ids and on creating files exclusively. |
 | Before a job claims a number, it reads the manifest before that one again, and stops unless the expected job wrote it. | That it expects the right job, and so notices a table that was replaced while it ran. |
 | A job stops trying once it has won a number, and only reports a commit if its manifest got that number. | That a commit, or a manifest that a reader has seen, survives a power cut. |
-| A job removes only its draft and row files that are named with its writer's id, and removes no row file once its manifest may have been committed. | That no other job has that id, and that it cleans up at all. |
+| Apart from a sweep, a job removes only its draft and row files that are named with its writer's id, and removes no row file once its manifest may have been committed. | That no other job has that id, and that it cleans up at all. |
 | Changing the rule writes no row file, and no command rewrites or replaces any existing file. | |
 
 Checked at run time:
@@ -133,10 +184,15 @@ Tested:
 - Random histories of jobs, many from old manifests and some past two checkpoints, give the rows and
   conflicts of a plain model. From the listed files, the model also says just when a drop is a
   conflict, when a tidy is refused, and which files it replaces.
+- Other histories mix in expiry, pins and sweeps. After each sweep, just the files of the readable
+  manifests are left, and each of those gives the model's rows.
+- A sweep is killed, loses power or meets a disk failure at each step, and the next one finishes.
+  Jobs and scans lose files to sweeps as they run, in simulation and as real processes.
 - Jobs race in simulation and as real processes on a local disk. No network disk has been tried.
 - A job commits all or nothing through a simulated kill, power cut or disk failure at each step,
   both alone and as it retries after losing a number. Retries are also tried on a simulated disk
-  that has hard links but no exclusive rename. A drop's retries are only tried without faults.
+  that has hard links but no exclusive rename. The retries of a drop, an expire, a pin, an unpin
+  and a sweep are only tried without faults.
 - A job that meets a damaged row file or a damaged winner commits nothing. Nor does one whose new
   files were removed, whose table was replaced, or whose disk has no hard links.
 - With `--rows`, input that's cut at any byte is refused, and leaves no files.
