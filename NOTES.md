@@ -1,14 +1,9 @@
 # Notes
 
 ## Open questions
-- **Does every move of the cutoff stop a running job?** The ticket's "or the cutoff moved while it
-  ran" could be read so. But it wants no job stopped, so a job only has a conflict if the cutoff
-  moves past its base.
-- **Does a drop count as a job that replaces rows?** Here it doesn't, since it has no `--base` and
-  reads no rows. It still has a conflict if a winner took its file out of the table.
-- **Should a damaged manifest make earlier ones unreadable?** It may have been an `expire`. But they
-  could be read before, and may be all that's left, so a reader warns and goes by the manifests
-  that it can read. A sweep never guesses.
+- **Which rows does a rollback change, for a job that it beat?** Here it's all the rows of the files
+  that come back or leave, as `log` counts them. So a job can have a conflict over a row that only
+  moved to another file, as when a rollback undoes a tidy.
 
 ## Rules that must always hold
 1. Skipping files never hides a row that matches my filter, whichever rule grouped them.
@@ -25,6 +20,8 @@
 11. A sweep never removes a file that an unexpired manifest lists, or that a later commit will list,
     whatever the races, clocks, kills or power cuts.
 12. If only expired manifests list a row file, it's gone after my next successful sweep.
+13. The manifest that a rollback commits gives exactly the rows of manifest N.
+14. A rollback writes no row file, and removes none from the disk.
 
 ## Other rules
 - A table's columns never change. Any cell may be null, rows may repeat, and a scan's order isn't
@@ -40,8 +37,8 @@
   lines don't count, and a row that spans lines counts once. Input that's empty or has no last line
   ending is reported as cut short, even if its count or its last row is wrong too.
 - An overwrite refuses rows outside its filter, since running it twice would add those twice.
-- A job declares what it read, by `--base` and `--read`. The rows that an overwrite, a delete or a
-  tidy replaces always count.
+- A job declares what it read, by `--base` and `--read`. The rows that an overwrite, a delete, a
+  tidy or a rollback replaces always count.
 - A job with no rows to add, delete or move commits nothing, but is still checked for conflicts.
 - With no `--base`, a job is based on the latest manifest when it starts.
 - If a table is created again, or restored to before a manifest that a running job has seen, that
@@ -49,15 +46,17 @@
 - A row that a winner overwrote with an identical one counts as changed.
 - Losing to a change of rule is never a conflict, and losing to a tidy is one only for a drop. A
   job's new rows keep the rule of its base, and of two changes of rule, the later commit stands.
-- A tidy is refused if a winner dropped or deleted rows from one of its files, or any that another
-  tidy wrote when it replaced those. Its `--where` doesn't count as a filter that it read.
+- A tidy is refused if a winner dropped, rolled back or deleted rows from one of its files, or any
+  that another tidy wrote when it replaced those. Its `--where` doesn't count as a filter that it
+  read.
 - A drop takes a file that the latest manifest lists, and that's missing or fails its size or
   checksum. It exits with 2 for one that's sound or isn't listed, and with 1 for any other failed
   read. It removes nothing from the disk, and earlier manifests still list the file.
 - A job that a drop beat has a conflict, unless every filter that it read or replaces skips that
   file. If it meets the damage first, in its base or in an earlier winner, it exits with 1.
 - A drop that loses a race retries, unless a winner took its file out of the table, which is a
-  conflict. It reads the file once, so one that's restored after that is still dropped.
+  conflict even if a rollback has brought it back. It reads the file once, so one that's restored
+  after that is still dropped.
 - Retries have no limit, and jobs don't queue. So a commit of very many files may keep losing for as
   long as others commit many times a second.
 - A row file is closed once it has `create --file-size` bytes, by default 16 MiB, and tidying merges
@@ -75,9 +74,14 @@
   the first, and one that's dated in the future counts as recent. It exits with 1 if it meets a
   damaged one, even before the cutoff.
 - An `expire` that loses to one that went as far has nothing to change.
-- A job reads or replaces rows if it's an overwrite, a delete or a tidy, or has a `--read`. If its
-  base is before the cutoff, it has a conflict even if it had nothing to change. That's reported in
-  place of any other conflict or damage, but not of a wrong argument or input row.
+- A job reads or replaces rows if it's an overwrite, a delete, a tidy or a rollback, or has a
+  `--read`. If its base is before the cutoff, it has a conflict even if it had nothing to change.
+  That's reported in place of any other conflict or damage, but not of a wrong argument or input row.
+- A cutoff that moves while such a job runs is only a conflict if it moves past the job's base.
+- A drop doesn't count as a job that reads or replaces rows.
+- A damaged manifest doesn't make earlier ones unreadable, though it may have been an `expire`. A
+  reader warns, and goes by the manifests that it can read. A sweep never guesses, nor does a
+  rollback.
 - A manifest before the cutoff can get another pin while it has one. Once it has none, it has
   expired for good. `show` sorts pins by their names' bytes.
 - An `unpin` has a conflict if winners removed its pin, or gave the name to another manifest.
@@ -92,3 +96,11 @@
   removed. Sweeps that overlap may both count a file.
 - A sweep removes nothing if it can't sync the list of manifests.
 - A file that's dated in the future isn't a leftover yet, even with `--leftovers 0`.
+- A rollback replaces the whole table, so it has a conflict if a winner added, deleted or dropped any
+  row, even by the same rollback. After any other winner, such as a tidy, it works out its files
+  again.
+- A rollback exits with 2 if manifest N has expired by the time that it would commit, even if N
+  hadn't at its base, unless it meets a conflict first.
+- A rollback only checks the files that come back, once each, and syncs them in case they were just
+  restored. It names the first that's missing or damaged. Files that stay or leave aren't read.
+- A rollback goes by files and not by rows, so one that only undoes a tidy still commits.
