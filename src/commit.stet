@@ -105,9 +105,10 @@ pub fn Transaction.commit<E>(
     }
   }
 
-  // The files that it adds are ones that it wrote and hasn't discarded, and each is listed once.
+  // Unless a rollback brings them back, the files that it adds are ones that it wrote and hasn't
+  // discarded, and each is listed once.
   claim before history.try_claim(_, manifest) {
-    last Writer.has_just(_, files) returned true and files == manifest.change.new_files()
+    last Writer.has_just(_, files) returned true and files == manifest.change.written_files()
   }
 
   claim before history.try_claim(_, _) {
@@ -131,11 +132,11 @@ pub fn Transaction.commit<E>(
     invariant (old self).is_clear_to(@snapshot.number)
 
     @footprint.set_plan(change)
-    @writer.sync(change.new_files())
+    @writer.sync(change.written_files())
     @catch_up(max(newest_seen, history.latest_listed(@folder)))
     if not @snapshot.can_apply(change) {
       change = plan(@snapshot, edit @writer)
-      @writer.discard_except(change.new_files())
+      @writer.discard_except(change.written_files())
       continue
     }
 
@@ -144,7 +145,7 @@ pub fn Transaction.commit<E>(
       return :unchanged(@snapshot.number)
     }
 
-    if not @writer.has_just(change.new_files()) {
+    if not @writer.has_just(change.written_files()) {
       panic("a change lists the files that its job kept")
     }
 

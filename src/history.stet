@@ -168,15 +168,15 @@ pub fn advance(folder: Path, edit snapshot: Snapshot, wanted: Positive) {
   }
 }
 
-// Fails if the snapshot's manifest has expired by now. A later manifest that can't be read only
-// gets a warning, since the earlier ones may be all that's left of the table.
-pub fn refuse_expired(folder: Path, snapshot: Snapshot) {
-  var newest = copy snapshot
+// Fails if the manifest with this number has expired by now. One after `known` that can't be read
+// only gets a warning, since the earlier ones may be all that's left of the table.
+pub fn refuse_expired(folder: Path, known: Snapshot, number: Int) {
+  var newest = copy known
   advance(folder, edit newest, latest_listed(folder)) catch _ {
     Log.line("warning: the commits after manifest {newest.number} can't be checked for expiry")
   }
 
-  if newest.has_expired(snapshot.number) { fail expired(snapshot.number) }
+  if newest.has_expired(number) { fail expired(number) }
 }
 
 // Whether these are the changes up to the snapshot with this number, newest first.

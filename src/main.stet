@@ -13,6 +13,7 @@ import ./manifest { Manifest, Snapshot }
 import ./options { Command, Create, Options, Read, Write }
 import ./problem { Problem }
 import ./reports
+import ./rollback
 import ./row_files
 import ./rule { Positive, Rule }
 import ./schema { Schema }
@@ -80,6 +81,7 @@ spec fn needed_filters(command: Command) -> [Text] {
     :overwrite(text, _, write, _) | :delete(text, write) => write.reads + [text]
     :create(_, _)
       | :drop(_, _)
+      | :rollback(_, _)
       | :tidy(_)
       | :expire(_)
       | :pin(_, _, _)
@@ -93,6 +95,7 @@ spec fn chosen_base(command: Command) -> Positive? {
   match command {
     :append(_, write, _) | :set_rule(_, write) | :overwrite(_, _, write, _) | :delete(_, write) =>
       write.base
+    :rollback(_, how) => how.base
     :tidy(how) => how.base
     :create(_, _) | :drop(_, _) | :expire(_) | :pin(_, _, _) | :unpin(_, _) | :sweep(_) => none
     :scan(_) | :explain(_) | :files(_) | :show | :log | :latest => none
@@ -149,6 +152,11 @@ fn run(arguments: Options) {
     })
     :drop(name, how) =>
       run_job(folder, on_latest(how.label), (edit job) => jobs.drop(edit job, name))
+    :rollback(number, how) => run_job(
+      folder,
+      Write { label: how.label, base: how.base, reads: [] },
+      (edit job) => rollback.rollback(edit job, number),
+    )
     :tidy(how) => run_job(
       folder,
       Write { label: how.label, base: how.base, reads: [] },
@@ -171,7 +179,8 @@ fn run(arguments: Options) {
     :scan(query) => {
       (snapshot, filter) = open_query(folder, query)
       reports.print_rows(folder, snapshot, filter) catch e {
-        history.refuse_expired(folder, snapshot)  // A sweep may have taken a file meanwhile.
+        // A sweep may have taken a file meanwhile.
+        history.refuse_expired(folder, snapshot, snapshot.number)
         fail e
       }
     }
@@ -221,7 +230,7 @@ fn depend_on_reads(edit job: Transaction, reads: [Text]) {
 
 fn open_query(folder: Path, query: Read) -> (Snapshot, Filter) {
   snapshot = history.load(folder, query.at).snapshot
-  if query.at is not none { history.refuse_expired(folder, snapshot) }
+  if query.at is not none { history.refuse_expired(folder, snapshot, snapshot.number) }
   filter = parse_filter("--where", query.filter, snapshot.schema)
   (snapshot, filter)
 }

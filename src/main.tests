@@ -803,7 +803,7 @@ test "every command refuses a second value for an option" with scenarios {
     5 => ("expire", each("--before 2", "--days 1"))
     6 => ("sweep", "--leftovers 1")
     else => (
-      each("append", "overwrite true", "delete true", "set-rule id"),
+      each("append", "overwrite true", "delete true", "set-rule id", "rollback 2"),
       each("--label a", "--base 3"),
     )
   }
@@ -1761,4 +1761,94 @@ fn check_sweep(versions: [Version]) {
   for number in readable {
     expect scanned_lines("--at {number}") == sorted_lines(versions[number - 1].rows)
   }
+}
+
+// The log's line for this manifest, without its time and job id.
+fn logged(number: Int) -> Text { log_without_times()[number] }
+
+fn names_at(number: Int) -> List<Text> { sorted_names(listed_files(number)) }
+
+test "a rollback lists an earlier manifest's files again, and another undoes it" with scenarios {
+  with_history(() => {
+    stored = stored_row_files()
+    expect tool("rollback 2 --label 'bad load'") == "committed manifest 5\n"
+    expect ids() == "1 2 3" and names_at(5) == names_at(2)
+    expect logged(5) == "5,rollback,bad load,2,2"
+    expect ids("--at 3") == "1 2 3 8" and ids("--at 4") == "2 3 8"
+
+    expect tool("rollback 1") == "committed manifest 6\n" and ids() == ""
+    expect tool("rollback 4") == "committed manifest 7\n"
+    expect ids() == "2 3 8" and names_at(7) == names_at(4)
+    expect [logged(6), logged(7)] == [`6,rollback,"",0,3`, `7,rollback,"",3,0`]
+    expect stored_row_files() == stored
+  })
+}
+
+test "a rollback has nothing to change just when the files are the same" with scenarios {
+  with_untidy_table(() => {
+    _ = tool("set-rule 'month(day)'")
+    for number in 3..=4 {
+      expect tool("rollback {number}") == "nothing to change in manifest 4\n"
+    }
+
+    _ = tool("tidy")
+    expect tool("rollback 3") == "committed manifest 6\n" and logged(6) == `6,rollback,"",5,5`
+    expect tool("rollback 3") == "nothing to change in manifest 6\n"
+    expect table_state() == "6: 1 1 2 3 4 in 4"
+  })
+}
+
+test "a rollback keeps the rule, the cutoff and the pins, and each file keeps its own rule"
+    with scenarios {
+  with_table(() => {
+    for command in ["set-rule id", "tidy --regroup", "pin a 2", "expire --before 5"] {
+      _ = tool(command)
+    }
+
+    expect tool("rollback 2") == "committed manifest 7\n"
+    expect tool("show").contains("rule: id\n") and retention_lines() == ["cutoff: 5", "pin: a 2"]
+    expect listed_files(7) == listed_files(2) and ids("--where id=2") == "2"
+  })
+}
+
+test "a rollback only takes a manifest up to its base that can be read now" with scenarios {
+  with_history(() => {
+    expect refusal("rollback 5") == "2 manifest 5 is after this job's base, manifest 4"
+    expect refusal("rollback 4 --base 3") == "2 manifest 4 is after this job's base, manifest 3"
+    expect refusal("rollback 2 --base 5") == "2 there's no manifest 5: the latest is 4"
+    for arguments in ["", "0", "-1", "two", "2 --base 4 --read true"] {
+      expect refusal("rollback {arguments}").starts_with("2 ")
+    }
+
+    for command in ["pin a 2", "expire --before 4", "unpin a"] { _ = tool(command) }
+    for base in 3..=7 {
+      for number in 1..=3 {
+        expect refusal("rollback {number} --base {base}") == expired(number)
+      }
+    }
+
+    expect tool("latest") == "7\n"
+  })
+}
+
+test "a sweep keeps the files that a rollback brought back, until they expire again"
+    with scenarios {
+  with_overwrites(() => {
+    for command in ["rollback 2", "delete id=1", "expire --before {each(6, 7)}", "sweep"] {
+      _ = tool(command)
+    }
+
+    expect ids("--at 7") == "1 2 3"
+    for command in ["expire --before 8", "sweep"] { _ = tool(command) }
+    expect stored_names() == names_at(8)
+  })
+}
+
+test "whatever fails, a rollback commits whole or not at all, and leaves the row files alone"
+    with scenarios {
+  with_history(() => {
+    stored = stored_row_files()
+    check_all_or_nothing("t rollback 2", reads: ["t scan", "t show", "t scan --at 4"])
+    expect stored_row_files() == stored
+  })
 }

@@ -38,11 +38,12 @@ pub type Action =
   | pin
   | unpin
   | sweep
+  | rollback
 
 // What one commit does to the table.
 pub data Change {
   action: Action,
-  inserted: List<RowFile> = [],  // Files of rows that are new to the table.
+  inserted: List<RowFile> = [],  // Files of rows that are new to the table, or come back to it.
   removed: List<RowFile> = [],
   deleted: Text? = none,          // A filter for the rows of `removed` that leave the table.
   rewritten: List<RowFile> = [],  // Files that hold the other rows of `removed`.
@@ -55,6 +56,11 @@ pub fn Change.is_empty(self) -> Bool {
 }
 
 pub fn Change.new_files(self) -> List<RowFile> { @rewritten + @inserted }
+
+// The new files that the change's own job wrote. A rollback's are already on the disk.
+pub fn Change.written_files(self) -> List<RowFile> {
+  if @action is :rollback { @rewritten } else { @new_files() }
+}
 
 pub fn Change.leftovers(self) -> List<Text> {
   if @upkeep is some(:sweep(names)) { names } else { [] }

@@ -12,6 +12,7 @@ pub type Command =
   | overwrite(filter: Text, file: cli.File?, Write, Expected)
   | delete(filter: Text, Write)  // delete the rows that match
   | drop(file: Text, Labeled)  // give up a missing or damaged row file, named as `files` prints it
+  | rollback(manifest: Positive, Rollback)  // go back to the row files of an earlier manifest
   | tidy(Tidy)  // merge each group's small files
   | set_rule(rule: Text, Write)  // change how new rows are grouped
   | expire(Expire)  // give up the manifests before a cutoff, unless they're pinned
@@ -44,6 +45,11 @@ pub data Labeled {
   label: Text = "",  // a name for this job in the log
 }
 
+pub data Rollback {
+  label: Text = "",  // a name for this job in the log
+  base: Positive?,   // the manifest to start from, if not the latest
+}
+
 pub data Tidy {
   filter: Text = "true",  // only tidy the files that this filter can't skip
   regroup: Bool,          // also rewrite files of earlier rules, by the current one
@@ -74,6 +80,7 @@ pub Create is cli.Cli { rule as "--rule RULE" }
 pub Write is cli.Cli { reads as "--read FILTER" }
 pub Expected is cli.Cli
 pub Labeled is cli.Cli
+pub Rollback is cli.Cli
 pub Tidy is cli.Cli { filter as "--where FILTER" }
 pub Expire is cli.Cli { days as "--days D" }
 pub Sweep is cli.Cli { leftovers as "--leftovers HOURS" }
