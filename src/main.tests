@@ -1852,3 +1852,75 @@ test "whatever fails, a rollback commits whole or not at all, and leaves the row
     expect stored_row_files() == stored
   })
 }
+
+test "a rollback names a lost file that it would bring back, and works once that's restored"
+    with scenarios {
+  with_table(() => {
+    name = listed_files(2)[each(0, 1)].name
+    contents = damage_file(name, each(Damage.all))
+    for command in ["drop {name}", "delete true"] { _ = tool(command) }
+    stored = stored_row_files()
+    message = refusal("rollback 2")
+    expect message.starts_with("1 ") and message.contains(name)
+    expect tool("latest") == "4\n" and stored_row_files() == stored
+
+    write_file("t/rows/{name}", contents)
+    expect tool("rollback 2") == "committed manifest 5\n" and ids() == "1 2 3"
+  })
+}
+
+test "a rollback doesn't read the files that stay or leave" with scenarios {
+  with_untidy_table(() => {
+    for name in stored_names() { _ = damage_file(name, :missing) }
+    expect tool("rollback 2") == "committed manifest 4\n" and names_at(4) == names_at(2)
+  })
+}
+
+test "a rollback doesn't commit a file that's swept as it's read" with scenarios {
+  with_history(() => {
+    others = ["expire --before 4", "sweep"]
+    expect interrupted("rollback 2", january_file(), others) == expired(2)
+    expect table_state() == "5: 2 3 8 in 3"
+  })
+}
+
+test "a rollback doesn't take a file that's swept before it's read for a lost one" with scenarios {
+  with_untidy_table(() => {
+    _ = tool("tidy")
+    others = ["expire --before 4", "sweep"]
+    expect interrupted("rollback 3", january_file(), others) == expired(3)
+    expect table_state() == "5: 1 1 2 3 4 in 2"
+  })
+}
+
+test "a rollback commits nothing if its manifest expires just before it would" with scenarios {
+  with_history(() => {
+    _ = tool("pin a 2")
+    expect after_losing("rollback 3", ["expire --before 4"]) == expired(3)
+    expect after_losing("rollback 2", ["unpin a"]) == expired(2)
+    expect table_state() == "7: 2 3 8 in 3"
+  })
+}
+
+test "a rollback that loses to a tidy still lists just its manifest's files" with scenarios {
+  with_untidy_table(() => {
+    // The tidy merges files that the rollback would have left alone.
+    _ = tool("append", "9,cy,2027-03-09\n")
+    expect after_losing("rollback 3", ["tidy"]) == "0 committed manifest 6"
+    expect names_at(6) == names_at(3) and logged(6) == `6,rollback,"",5,6`
+
+    _ = tool("tidy")
+    expect tool("rollback 6 --base 6") == "committed manifest 8\n" and names_at(8) == names_at(3)
+  })
+}
+
+test "a rollback checks the files that it only has to bring back because it lost to a tidy"
+    with scenarios {
+  with_untidy_table(() => {
+    _ = tool("tidy")
+    _ = damage_file(january_file(), :altered)
+    expect refusal("rollback 2 --base 3")
+      == "1 row file {january_file()} doesn't match its checksum"
+    expect tool("latest") == "4\n"
+  })
+}

@@ -53,6 +53,9 @@ fn RowFile.read(self, folder: Path) -> List<u8> {
   contents
 }
 
+// Fails if the file is missing or damaged, or can't be read.
+pub fn RowFile.verify(self, folder: Path) { _ = @read(folder) }
+
 // Whether the file is missing or damaged. Fails if it can't be read for any other reason.
 pub fn RowFile.is_lost(self, folder: Path) -> Bool {
   claim before io.read(path, _) { path == path_of(folder, @name) }
