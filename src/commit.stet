@@ -21,6 +21,7 @@ pub type Transaction {
   footprint: Footprint,
   pub readonly base: Positive,
   needs_base: Bool = false,  // Whether the job reads or replaces rows.
+  lost_file: Text? = none,   // A row file that the job found missing or damaged.
 }
 
 // Each case holds the number of the manifest that has the job's result.
@@ -67,6 +68,9 @@ pub fn Transaction.depend_on(edit self, take filter: Filter) {
 // The job won't commit if the cutoff has passed its base. A pin doesn't help, since the conflict
 // check needs the winners' files too.
 pub fn Transaction.depend_on_base(edit self) { @needs_base = true }
+
+// The job won't commit if a rollback has brought this file back, and so has found it sound.
+pub fn Transaction.depend_on_loss(edit self, name: Str) { @lost_file = name }
 
 // Whether the job depends on every row that matches the filter with this text.
 pub spec fn Transaction.depends_on(self, text: Str) -> Bool {
@@ -188,6 +192,10 @@ fn Transaction.catch_up(edit self, latest: Int) {
 
     winner = history.read_manifest(@folder, @snapshot.number + 1)
     if @upkeep_conflict(winner) is some(conflict) { fail conflict }
+    if @lost_file is some(name) and winner.change.inserted.any(file => file.name == name) {
+      fail Problem.conflict("conflict: manifest {winner.number} brought back row file {name}")
+    }
+
     @footprint.check(@folder, @snapshot.schema, winner)
     @snapshot.apply(winner.change)
     @previous_job = winner.job.id

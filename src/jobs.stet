@@ -50,6 +50,7 @@ pub fn drop(edit transaction: Transaction, name: Str) -> Outcome {
     fail Problem.invalid("row file {name} is sound, so it can't be dropped")
   }
 
+  transaction.depend_on_loss(name)
   base = transaction.base
   transaction.commit((snapshot, _) => {
     if not snapshot.files.any(listed => listed.name == name) {

@@ -542,6 +542,7 @@ table Race      | job: Str                               | rival: Str           
   new_overwrite | "overwrite 'id in (2, 8)' january.csv" | "tidy"                        | "1 1 2 3 4 in 2"   | "1 1 3 4 8 in 3"
   new_delete    | "delete id=1"                          | "delete id=2"                 | "1 1 3 4 in 4"     | "3 4 in 2"
   new_tidy      | "tidy"                                 | "tidy --where day=2027-01-01" | "1 1 2 3 4 in 3"   | "1 1 2 3 4 in 2"
+  new_rollback  | "rollback 2"                           | "tidy"                        | "1 1 2 3 4 in 2"   | "1 2 3 in 2"
 }
 
 // The latest manifest's number, its rows' ids and the number of files that they're in.
@@ -1922,5 +1923,100 @@ test "a rollback checks the files that it only has to bring back because it lost
     expect refusal("rollback 2 --base 3")
       == "1 row file {january_file()} doesn't match its checksum"
     expect tool("latest") == "4\n"
+  })
+}
+
+test "a rollback is refused if a winner changed any row" with scenarios {
+  (winner, verb) = each(
+    ("append january.csv", "added"),
+    ("delete id=3", "deleted"),
+    ("delete id=4", "deleted"),
+    ("rollback 2", "deleted"),
+  )
+
+  with_untidy_table(() => {
+    expect after_losing("rollback 2", [winner]) == conflict_with(4, verb)
+    for number in 1..=3 {
+      expect refusal("rollback {number} --base 3") == conflict_with(4, verb)
+    }
+
+    expect tool("latest") == "4\n"
+  })
+}
+
+test "a rollback is refused after a drop, or once the cutoff has passed its base" with scenarios {
+  with_untidy_table(() => {
+    _ = damage_file(january_file(), :missing)
+    _ = tool("drop {january_file()}")
+    expect refusal("rollback 2 --base 3") == conflict_with(4, "may have dropped")
+    for command in ["pin a 1", "expire --before 5"] { _ = tool(command) }
+    expect refusal("rollback 1 --base 4") == expired_base(4, 5)
+    expect tool("rollback 1 --base 5") == "committed manifest 7\n"
+  })
+}
+
+test "a rollback that loses to a new rule, a pin or an expire keeps those" with scenarios {
+  with_history(() => {
+    winners = ["set-rule id", "pin a 2", "expire --before 4", "sweep --leftovers 0"]
+    expect after_losing("rollback 2", winners) == "0 committed manifest 9" and ids() == "1 2 3"
+    expect tool("show").contains("rule: id\n") and retention_lines() == ["cutoff: 4", "pin: a 2"]
+  })
+}
+
+test "a job that a rollback beat is refused if it needs a row of a file that came or went"
+    with scenarios {
+  with_history(() => {
+    _ = tool("rollback 2")
+    expect refusal("append january.csv --base 4 --read id=1") == conflict_with(5, "added")
+    expect refusal("delete id=2 --base 4") == conflict_with(5, "added")
+    expect refusal("delete id=8 --base 4") == conflict_with(5, "deleted")
+    expect refusal("tidy --base 4") == conflict_with(5, "deleted")
+
+    expect tool("append january.csv --base 4") == "committed manifest 6\n"
+    expect tool("delete id=3 --base 4 --read id=9") == "committed manifest 7\n"
+    expect ids() == "1 2 8"
+  })
+}
+
+test "a drop has a conflict if its file left the table, even if a rollback brought it back"
+    with scenarios {
+  with_untidy_table(() => {
+    name = january_file()
+    contents = damage_file(name, :missing)
+    loser = start_stalled("drop {name}")
+    _ = tool(each("drop {name}", "rollback 1"))
+    write_file("t/rows/{name}", contents)
+    _ = tool("rollback 3")
+    expect loser.wait_for_exit(1h) == 3 and loser.stderr().contains(name)
+    expect table_state() == "5: 1 1 2 3 4 in 4"
+  })
+}
+
+test "a drop retries after a rollback that left its file alone" with scenarios {
+  with_untidy_table(() => {
+    _ = damage_file(january_file(), :missing)
+    expect after_losing("drop {january_file()}", ["rollback 2", "rollback 3"])
+      == "0 committed manifest 6"
+    expect ids() == "1 3 4"
+  })
+}
+
+test "a rollback and another command at once act as if one ran after the other" with scenarios {
+  set_time_limit(120s)
+  other = each(each(Racer.all).arguments, "t rollback 1", "t expire --before 3")
+  (first, second) = each(("t rollback 2", other), (other, "t rollback 2"))
+  with_untidy_table(() => check_concurrent(first, second, reads: state_reads(), busy: ["conflict"]))
+}
+
+test "however a rollback overlaps an expire and a sweep, it commits whole files or nothing"
+    with scenarios {
+  with_history(() => {
+    jobs: List<List<Text>> = [["t rollback 2"], ["t expire --before 4", "t sweep"], ["t sweep"]]
+    codes = simulate(only: [], () => tasks.map_index(3, at => {
+      jobs[at].map(command => run_command(command).exit_code)
+    }))
+
+    expect codes[0] is [0 | 2] and codes[1..] == [[0, 0], [0]]
+    expect ids() == if codes[0] is [0] { "1 2 3" } else { "2 3 8" }
   })
 }
