@@ -7,8 +7,10 @@ import server/scenarios {
   check_concurrent, main_host, move_clock, read_file_bytes, remove_file, wait, run_command,
   start_command, write_file,
 }
+import ./csv_rows
+import ./encoding { Reader }
 import ./model {
-  Condition, ListedFile, Tidying, Version, random_condition, random_rows, sorted_lines,
+  Condition, ListedFile, ModelRow, Tidying, Version, random_condition, random_rows, sorted_lines,
 }
 
 const header = "id,who,day\n"
@@ -353,10 +355,11 @@ fn create_random_table(edit rng: Rng) -> Int {
 
 fn try_random_job(edit rng: Rng, edit versions: List<Version>, full_size: Int) {
   base = versions.size - rng.below(min(versions.size, 4))
-  match rng.below(7) {
+  match rng.below(8) {
     0 => set_random_rule(edit rng, edit versions, base)
     1 => try_tidy(edit versions, base, Tidying { full_size, regroups: rng.below(2) == 0 })
     2 => drop_random_file(edit rng, edit versions)
+    3 => try_rollback(edit versions, base, number: base + 1 - rng.below(min(base + 1, 8)))
     else => try_random_write(edit rng, edit versions, base)
   }
 
@@ -477,6 +480,42 @@ fn try_tidy(edit versions: List<Version>, base: Int, tidying: Tidying) {
     expect tool(command) == "committed manifest {versions.size}\n"
     expect missing_from(listed_files(versions.size), files) == chosen
   }
+}
+
+// A rollback replaces every row, so any winner that added or deleted one is a conflict.
+fn try_rollback(edit versions: List<Version>, base: Int, number: Int) {
+  (command, latest) = ("rollback {number} --base {base}", versions.size)
+  (now, stored) = (copy versions[latest - 1], stored_row_files())
+  if number > base or not now.can_read(number) {
+    expect refusal(command).starts_with("2 manifest {number} ")
+  } else if base < now.cutoff {
+    expect is_expiry_conflict(refusal(command))
+  } else if versions[base..].find_where(winner => winner.changes_rows()) is some(at) {
+    expect refusal(command).starts_with("3 conflict: manifest {base + at + 1} ")
+  } else if names_at(number) == names_at(latest) {
+    expect tool(command) == "nothing to change in manifest {latest}\n"
+  } else {
+    (current, wanted) = (listed_files(latest), listed_files(number))
+    added = rows_in(missing_from(current, wanted))
+    deleted = rows_in(missing_from(wanted, current))
+    versions.push(now.back_to(versions[number - 1], added, deleted))
+    expect tool(command) == "committed manifest {latest + 1}\n"
+    expect names_at(latest + 1) == names_at(number)
+    expect logged(latest + 1) == "{latest + 1},rollback,\"\",{added.size},{deleted.size}"
+  }
+
+  expect stored_row_files() == stored
+}
+
+fn rows_in(files: [ListedFile]) -> List<ModelRow> {
+  var rows = List<ModelRow>()
+  for file in files {
+    contents = read_file_bytes("t/rows/{file.name}") else panic("it's stored")
+    var reader = Reader.new(file.name, contents)
+    while reader.next() is some(row) { rows.push(ModelRow.parse(csv_rows.line(row))) }
+  }
+
+  rows
 }
 
 fn listed_files(number: Int) -> List<ListedFile> {

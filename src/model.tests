@@ -37,6 +37,11 @@ pub fn sorted_lines(rows: [ModelRow]) -> List<Text> {
   rows.map(row => List.filled_by(3, column => cell_text(row, column)).join(",")).sorted()
 }
 
+pub fn ModelRow.parse(line: Str) -> ModelRow {
+  cells = line.trim().split(',').list()
+  ModelRow { cells: List.filled_by(3, column => values[column].find(cells[column])) }
+}
+
 fn cell_text(row: ModelRow, column: Int) -> Text {
   if row.cells[column] is some(at) { values[column][at] } else { "" }
 }
@@ -145,6 +150,13 @@ pub fn Version.without(self, file: ListedFile, take left: List<Text>) -> Version
 
   next
 }
+
+// Only the rows go back. The model is told those of the files that come back, and that leave.
+pub fn Version.back_to(self, earlier: Version, added: [ModelRow], deleted: [ModelRow]) -> Version {
+  Version { ..self, rows: earlier.rows, added, deleted, dropped: none }
+}
+
+pub fn Version.changes_rows(self) -> Bool { not (@added.is_empty() and @deleted.is_empty()) }
 
 pub fn Version.touches(self, conditions: [Condition]) -> Bool {
   (@added + @deleted).any(row => conditions.any(condition => condition.selects(row)))
