@@ -54,3 +54,9 @@ table sweep
 { table files; table files --at 2; } | grep -v '^file,' | cut -d, -f1 | sort -u > expected
 ls t/rows | diff expected -
 [ "$(table scan --at 2 | sort | cksum)" = "$(sort in.csv | cksum)" ]
+
+# A rollback to the pinned manifest gives all of its rows back, with no change to the row files.
+ls t/rows > stored
+table rollback 2
+ls t/rows | diff stored -
+expect_rows true 1
