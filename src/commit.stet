@@ -81,6 +81,10 @@ pub spec fn Transaction.depends_on(self, text: Str) -> Bool {
   }
 }
 
+pub spec fn Transaction.depends_on_every_row(self) -> Bool {
+  every row: Row { @footprint.has(row) }
+}
+
 // `plan` writes any files that replace the snapshot's, and returns the change. It's called again if
 // a winner has moved the rows to other files without a conflict, and for a rollback, after any
 // winner. There's no limit on attempts, since one is only lost when another job has finished.
@@ -127,7 +131,6 @@ pub fn Transaction.commit<E>(
   claim before history.try_claim(_, _) { history.try_claim never returned true }
 
   var change = plan(@snapshot, edit @writer), newest_seen = @snapshot.number
-  var planned_at = @snapshot.number
   loop {
     invariant every snapshots: List<Snapshot> {
       if is_history(snapshots) and (old @snapshot).is_in(snapshots) { @snapshot.is_in(snapshots) }
@@ -139,12 +142,8 @@ pub fn Transaction.commit<E>(
     @footprint.set_plan(change)
     @writer.sync(change.written_files())
     @catch_up(max(newest_seen, history.latest_listed(@folder)))
-
-    // A rollback also depends on the files that it leaves alone, and on what has expired.
-    is_stale = change.action is :rollback and planned_at != @snapshot.number
-    if is_stale or not @snapshot.can_apply(change) {
+    if not @snapshot.can_apply(change) {
       change = plan(@snapshot, edit @writer)
-      planned_at = @snapshot.number
       @writer.discard_except(change.written_files())
       continue
     }

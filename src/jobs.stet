@@ -101,6 +101,7 @@ fn replace_rows(edit transaction: Transaction, target: Target, addition: Change)
   claim before history.try_claim(_, manifest) {
     any Deletion.plan(deletion, _, _) returned planned {
       deletion.filter == target.filter
+        and manifest.change.action == addition.action
         and manifest.change.deleted == target.text
         and manifest.change.removed == planned.removed
         and manifest.change.rewritten == planned.rewritten

@@ -137,6 +137,16 @@ fn run(arguments: Options) {
     if arguments.command is :drop(name, _) { manifest.change.only_drops(name) }
   }
 
+  // Only a rollback may add files that its job didn't write, and it goes to the manifest that's
+  // named.
+  claim before history.try_claim(_, manifest) {
+    manifest.change.action is not :rollback or arguments.command is :rollback(_, _)
+  }
+
+  claim before rollback.rollback(_, number) {
+    arguments.command is :rollback(named, _) and number == named
+  }
+
   folder = arguments.folder.path()
   match arguments.command {
     :create(columns, create) => create_table(folder, columns, create)

@@ -49,11 +49,15 @@ pub data Change {
   rewritten: List<RowFile> = [],  // Files that hold the other rows of `removed`.
   new_rule: Rule? = none,
   upkeep: Upkeep? = none,
+  // The one manifest that it may follow, if it depends on all of that.
+  only_after: Positive? = none,
 }
 
 pub fn Change.is_empty(self) -> Bool {
   @inserted.is_empty() and @removed.is_empty() and @new_rule is none and @upkeep is none
 }
+
+fn Change.may_follow(self, number: Int) -> Bool { @only_after is none or @only_after == number }
 
 pub fn Change.new_files(self) -> List<RowFile> { @rewritten + @inserted }
 
@@ -80,6 +84,17 @@ pub spec fn Change.only_drops(self, name: Str) -> Bool {
     and file.name == name
     and @action is :drop
     and @inserted.is_empty()
+    and @rewritten.is_empty()
+    and @new_rule is none
+    and @upkeep is none
+}
+
+// Whether it takes a table with the `current` files to just the `wanted` ones, and does no more.
+pub spec fn Change.rolls_back(self, current: [RowFile], wanted: [RowFile]) -> Bool {
+  @action is :rollback
+    and @inserted == without(wanted, current)
+    and @removed == without(current, wanted)
+    and @deleted == "true"
     and @rewritten.is_empty()
     and @new_rule is none
     and @upkeep is none
@@ -133,6 +148,7 @@ pub spec fn Manifest.can_follow(self, previous: Snapshot) -> Bool {
     and @change.removed.all_distinct(file => file.name)
     and (every gone in @change.removed { lists(previous.files, gone.name) })
     and previous.allows(@change.upkeep)
+    and @change.may_follow(previous.number)
     and (@checkpoint is not some(next) or next.follows(previous, @change))
 }
 
@@ -147,7 +163,7 @@ pub fn Manifest.after(
 
   require are_distinct(change.removed)
   proved require every gone in change.removed { lists(previous.files, gone.name) }
-  proved require previous.allows(change.upkeep)
+  proved require previous.allows(change.upkeep) and change.may_follow(previous.number)
 
   claim result.change == change and result.can_follow(previous)
 
@@ -162,9 +178,10 @@ pub fn Manifest.after(
 }
 
 // A change is out of date once another has removed one of the files that it replaces, or has ruled
-// out its upkeep.
+// out its upkeep. One with `only_after` is out of date after any other.
 pub fn Snapshot.can_apply(self, change: Change) -> Bool {
   @allows(change.upkeep)
+    and change.may_follow(@number)
     and (change.removed.is_empty() or names_of(@files).has_all(names_of(change.removed)))
 }
 

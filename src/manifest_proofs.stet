@@ -54,6 +54,26 @@ proof fn removing_one_subtracts(
   }
 }
 
+// A rollback leaves the table with just the wanted files, each listed once, and so with their rows.
+pub proof fn rollback_is_exact(
+  current: [RowFile],
+  wanted: [RowFile],
+  change: Change,
+  stored: Stored,
+  row: Row,
+) {
+  require current.all_distinct(file => file.name), wanted.all_distinct(file => file.name)
+  require change.rolls_back(current, wanted)
+
+  next = change.applied_to(current)
+  claim every name: Text { lists(next, name) == lists(wanted, name) }
+  claim next.all_distinct(file => file.name)
+  claim stored.count(next, row) == stored.count(wanted, row)
+
+  files_stay_distinct(current, change)
+  removing_subtracts(next, wanted, stored, row)
+}
+
 // No commit expires the latest manifest, or one that's pinned, unless it removes that very pin.
 pub proof fn kept_manifests_stay(previous: Snapshot, manifest: Manifest, next: Snapshot) {
   require manifest.can_follow(previous), next.follows(previous, manifest.change)

@@ -54,7 +54,17 @@ fn RowFile.read(self, folder: Path) -> List<u8> {
 }
 
 // Fails if the file is missing or damaged, or can't be read.
-pub fn RowFile.verify(self, folder: Path) { _ = @read(folder) }
+pub fn RowFile.verify(self, folder: Path) {
+  claim if succeeds {
+    any io.read(path, _) returned contents {
+      path == path_of(folder, @name)
+        and contents.size == @size
+        and crc.crc32c(0, contents) == @checksum
+    }
+  }
+
+  _ = @read(folder)
+}
 
 // Whether the file is missing or damaged. Fails if it can't be read for any other reason.
 pub fn RowFile.is_lost(self, folder: Path) -> Bool {

@@ -15,7 +15,9 @@ import ./value { Row }
 pub fn tidy(edit transaction: Transaction, filter: Filter, regroups: Bool) -> Outcome {
   // It commits just what `write_merges` returned.
   claim before history.try_claim(_, manifest) {
-    any write_merges(_, _, _) returned change { change == manifest.change }
+    any write_merges(_, _, _) returned change {
+      change == manifest.change and change.action is :tidy
+    }
   }
 
   transaction.depend_on_base()
