@@ -1148,7 +1148,7 @@ test "a checkpoint keeps the form that earlier builds read, until it has a cutof
     commit_up_to(101)
     for number in [1, 101] {
       contents = stored_manifest(number).encode()
-      expect ["cutoff", "pins", "upkeep"].all(field => not contents.contains(field))
+      expect ["cutoff", "pins", "upkeep", "only_after"].all(field => not contents.contains(field))
     }
   })
 }
@@ -2057,5 +2057,19 @@ test "however a rollback overlaps an expire and a sweep, it commits whole files 
 
     expect codes[0] is [0 | 2] and codes[1..] == [[0, 0], [0]]
     expect ids() == if codes[0] is [0] { "1 2 3" } else { "2 3 8" }
+  })
+}
+
+test "a file that a sweep named as a leftover, but spared, can come back and is then kept"
+    with scenarios {
+  with_tiny_files(() => {
+    job = start_waiting("append", "8,cy,\n")
+    sweeper = start_stalled("sweep --leftovers 0")
+    expect finish(job) == 0
+    _ = tool("delete id=8")
+    expect sweeper.wait_for_exit(1h) == 0 and stored_manifest(5).change.leftovers().size == 1
+
+    for command in ["rollback 3", "expire --before 6"] { _ = tool(command) }
+    expect tool("sweep --leftovers 0") == "removed 0 files, 0 bytes\n" and ids() == "1 8"
   })
 }

@@ -8,7 +8,7 @@ pub type Upkeep =
   | expire(before: Positive)
   | pin(Pin)
   | unpin(Pin)
-  | sweep(leftovers: List<Text>)  // No later commit may add the files with these names.
+  | sweep(leftovers: List<Text>)  // A job that hasn't committed these files yet never may.
 
 pub fn Snapshot.has_expired(self, number: Int) -> Bool {
   claim result == (number < @cutoff and every pin in @pins { pin.number != number })
