@@ -76,7 +76,8 @@
 - An `expire` that loses to one that went as far has nothing to change.
 - A job reads or replaces rows if it's an overwrite, a delete, a tidy or a rollback, or has a
   `--read`. If its base is before the cutoff, it has a conflict even if it had nothing to change.
-  That's reported in place of any other conflict or damage, but not of a wrong argument or input row.
+  That's reported in place of any other conflict or damage, but not of a wrong argument or input
+  row.
 - A cutoff that moves while such a job runs is only a conflict if it moves past the job's base.
 - A drop doesn't count as a job that reads or replaces rows.
 - A damaged manifest doesn't make earlier ones unreadable, though it may have been an `expire`. A
@@ -96,8 +97,8 @@
   removed. Sweeps that overlap may both count a file.
 - A sweep removes nothing if it can't sync the list of manifests.
 - A file that's dated in the future isn't a leftover yet, even with `--leftovers 0`.
-- A rollback replaces the whole table, so it has a conflict if a winner added, deleted or dropped any
-  row, even by the same rollback. After any other winner, such as a tidy, it works out its files
+- A rollback replaces the whole table, so it has a conflict if a winner added, deleted or dropped
+  any row, even by the same rollback. After any other winner, such as a tidy, it works out its files
   again.
 - A rollback exits with 2 if manifest N has expired by the time that it would commit, even if N
   hadn't at its base, unless it meets a conflict first.

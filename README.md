@@ -69,6 +69,36 @@ N rows and ends with a line ending. Without that, a job can't tell that its inpu
 | 3 | A conflict. Nothing was committed, so start the job over from the latest manifest. |
 | 4 | The disk failed during the commit. As after a kill, look in `log` before you run it again. |
 
+## Undoing a bad load
+
+`rollback N` commits a new manifest that lists just the row files of manifest N. It writes no row
+file and removes none, so it only takes the space of that manifest.
+
+```sh
+printf 'id,who,day\n9,oops,2027-03-02\n' > march.csv
+filetable orders overwrite 'day >= 2027-03-01' march.csv --label march
+
+filetable orders log    # find the bad load's number
+bad=$(filetable orders log | grep ',march,' | cut -d, -f1)
+filetable orders scan --at $((bad - 1))    # look at what you'd get back
+filetable orders rollback $((bad - 1)) --base "$bad" --label 'undo march'
+```
+
+**A rollback undoes every change of rows since N,** and not just the bad load. With `--base` as
+above, it exits with 3 if another job has changed any row since that load. Without it, the rollback
+starts from the latest manifest, and undoes such jobs too.
+
+- N can be any manifest up to the job's base that `scan --at` accepts, such as a pinned month's end.
+  Any other exits with 2, as does one that expires while the rollback runs.
+- The rule, the cutoff and the pins stay as they are now, and each file keeps its own rule.
+- The manifests in between read as before, so `rollback "$bad"` would undo that rollback.
+- If a file that would come back is missing or damaged, it's named, nothing is committed and the
+  exit code is 1. A dropped file that you've restored comes back like any other.
+- `log` counts all the rows of the files that come back as added, and all those of the files that
+  leave as deleted. So does the conflict check of a job that the rollback beat.
+
+Builds from before `rollback` can't read its manifest, so update every job and reader first.
+
 ## Reclaiming space
 
 Old manifests keep their row files on the disk until you expire them and then sweep. Neither needs
@@ -100,9 +130,9 @@ filetable orders sweep --leftovers 48
   that long ago. It first commits a manifest that names those files, so a job that was only slow
   has a conflict, and never commits a missing file. Choose more hours than your longest job takes.
 
-An overwrite, a delete, a tidy or a job with `--read` has a conflict once the cutoff has passed its
-base, even a pinned one. A scan whose manifest is swept as it runs exits with 2, and may already
-have printed some rows. Both say `expired`.
+An overwrite, a delete, a tidy, a rollback or a job with `--read` has a conflict once the cutoff has
+passed its base, even a pinned one. A scan whose manifest is swept as it runs exits with 2, and may
+already have printed some rows. Both say `expired`.
 
 To erase a customer's rows, delete them, expire the manifests before that commit, remove any pins on
 those, and run `sweep --leftovers 0`. **Filters, labels and group keys stay in the manifests,**
@@ -156,9 +186,11 @@ is proved by itself. That the steps add up over a whole history of jobs is only 
 | A tidy's new files have each row as often as those that they replace, and it commits nothing else. | Which files it chooses. |
 | A delete or an overwrite replaces every file that it's given which has a matching row, and the copies have just the other rows, each as often. | That it's given the table's files, and still has every match after a winner has moved other rows. |
 | A job doesn't claim a number, or say that there's nothing to change, until every commit since its `--base` has passed the conflict check, for each `--read` and for the filter that it replaces. | Parsing the command line. Nothing can check that a job declared all that it read. |
-| That check refuses a winner if it added or deleted a row that matches those filters, or deleted from a file that a tidy is moving. In that check, only a drop can be a conflict for another reason. | Telling it which files a tidy is moving, and that a job with no conflict goes on to commit. |
+| That check refuses a winner if it added or deleted a row that matches those filters, or deleted from a file that a tidy is moving. A rollback counts as adding or deleting every row of the files that come back or leave. In that check, only a drop can be a conflict for another reason. | Telling it which files a tidy is moving, and that a job with no conflict goes on to commit. |
 | A winning drop is a conflict just when the job's filters can't skip that file, or the job is a tidy that's moving it. So a job passes only if no row that the file's group could hold matches its filters. | Telling the check which files a tidy is moving, and that it skips just what `files --where` would. |
-| A drop commits only the removal of the one file that was named, and only after finding it missing, or of the wrong size or checksum. | Its exit codes, and that it commits at all. |
+| A drop commits only the removal of the one file that was named, and only after finding it missing, or of the wrong size or checksum. | Its exit codes, that it commits at all, and that it stops if a rollback has brought the file back. |
+| A rollback's manifest has just the files of manifest N, and so each row as often, whichever jobs beat it. N hasn't expired by the manifest before that one. The rule, the cutoff and the pins don't change. | That it commits at all, when there's nothing to change, which N it refuses at the start, and its exit codes. |
+| A rollback writes no row file, and only brings back files that it has read and found to have the right size and checksum. Its conflict check covers every row. | That it removes no row file, that it syncs those that come back, and that no sweep then takes them. |
 | A job with `--rows N` commits only if the row counts of the files that it adds come to N. | Reading CSV, noticing a cut in the last line, and that whole input is accepted. |
 | A job doesn't claim a number until every commit since its base has also passed the check for expiry and for swept files. | That check itself, and telling it which jobs read or replace rows. So it's only tested that no later commit lists a swept leftover. |
 | No commit expires the latest manifest or one that stays pinned, or brings back one that has expired. Only an `unpin` of it removes a pin. | That readers refuse just the expired manifests, and working out `--days`. |
@@ -173,8 +205,8 @@ is proved by itself. That the steps add up over a whole history of jobs is only 
 | Changing the rule writes no row file, and no command rewrites or replaces any existing file. | |
 
 Checked at run time:
-- Before any commit, its new files must be just those that the job wrote and hasn't removed. No file
-  may be added twice or removed twice.
+- Before any commit but a rollback, its new files must be just those that the job wrote and hasn't
+  removed, with none added twice. A rollback must have written none. No file may be removed twice.
 - Once a job has synced its new files, each must still be there, with the size that it wrote.
 - Before a tidy commits, its new files must also have the same number of rows as the old ones, and
   the same sum of the rows' hashes.
@@ -183,11 +215,11 @@ Checked at run time:
 Tested:
 - Random histories of jobs, many from old manifests and some past two checkpoints, give the rows and
   conflicts of a plain model. From the listed files, the model also says just when a drop is a
-  conflict, when a tidy is refused, and which files it replaces.
+  conflict, when a tidy is refused, which files it replaces, and what a rollback adds and deletes.
 - Other histories mix in expiry, pins and sweeps. After each sweep, just the files of the readable
   manifests are left, and each of those gives the model's rows.
 - A sweep is killed, loses power or meets a disk failure at each step, and the next one finishes.
-  Jobs and scans lose files to sweeps as they run, in simulation and as real processes.
+  Jobs, rollbacks and scans lose files to sweeps as they run, in simulation and as real processes.
 - Jobs race in simulation and as real processes on a local disk. No network disk has been tried.
 - A job commits all or nothing through a simulated kill, power cut or disk failure at each step,
   both alone and as it retries after losing a number. Retries are also tried on a simulated disk
