@@ -172,37 +172,64 @@ race tries again, unless a winner took its file out of the table, which is a con
 
 ## What's proved and what's tested
 
-The proofs are about one command at a time. They suppose that a file gives back the bytes that were
-written to it, and that the files and manifests which are already there keep the same rules
-(`is_on_disk` and `fits` in src/stored.stet, and `is_history` in src/history.stet). Each step below
-is proved by itself. That the steps add up over a whole history of jobs is only tested.
+The proofs cover one step of one command at a time. They suppose that a file gives back the bytes
+that were written to it, and that earlier jobs kept the same rules (`is_on_disk` and `fits` in
+src/stored.stet, and `is_history` in src/history.stet). A job's *winners* are the commits since its
+base, which is the manifest that it started from.
 
-| Proved | Where it stops, and the rest is only tested |
+These are only tested, for every rule:
+- That the steps add up, within a command and over a whole history of jobs.
+- Reading the command line, filters, rules and CSV, and handing them to the proved steps.
+- Writing CSV, messages and the manifests' JSON, and choosing the exit code.
+- That a job which may commit does, and says "nothing to change" only when that's so.
+- That only one job can win each number, and that no two jobs get the same random id.
+- Syncing, and so everything about power cuts.
+
+**Reading and writing rows**
+
+| Proved | Only tested |
 |-|-|
-| A row matches a filter just when SQL's logic says so, with nulls, lists and `not`. | Parsing filters and rules. |
-| Each row that's given to be written goes once into a file of its own group, and reads back the same. | Reading CSV, and passing each of its rows on. |
-| A scan prints each matching row as often as its files hold it, and no other, whichever files it skips. | Passing on `--at` and `--where`, writing CSV, and that it skips any file at all. |
-| Loading a manifest gives the table as of that number, whichever checkpoint it starts from. | The manifests' JSON, and finding the latest. |
-| A tidy's new files have each row as often as those that they replace, and it commits nothing else. | Which files it chooses. |
-| A delete or an overwrite replaces every file that it's given which has a matching row, and the copies have just the other rows, each as often. | That it's given the table's files, and still has every match after a winner has moved other rows. |
-| A job doesn't claim a number, or say that there's nothing to change, until every commit since its `--base` has passed the conflict check, for each `--read` and for the filter that it replaces. | Parsing the command line. Nothing can check that a job declared all that it read. |
-| That check refuses a winner if it added or deleted a row that matches those filters, or deleted from a file that a tidy is moving. A rollback counts as adding or deleting every row of the files that come back or leave. In that check, only a drop can be a conflict for another reason. | Telling it which files a tidy is moving, and that a job with no conflict goes on to commit. |
-| A winning drop is a conflict just when the job's filters can't skip that file, or the job is a tidy that's moving it. So a job passes only if no row that the file's group could hold matches its filters. | Telling the check which files a tidy is moving, and that it skips just what `files --where` would. |
-| A drop commits only the removal of the one file that was named, and only after finding it missing, or of the wrong size or checksum. | Its exit codes, that it commits at all, and that it stops if a rollback has brought the file back. |
-| A rollback's manifest has just the files of manifest N, and so each row as often, whichever jobs beat it. N hasn't expired by the manifest before that one. The rule, the cutoff and the pins don't change. | That it commits at all, when there's nothing to change, which N it refuses at the start, and its exit codes. |
-| A rollback writes no row file, and only brings back files that it has read and found to have the right size and checksum. Its conflict check covers every row. | That it removes no row file, that it syncs those that come back, and that no sweep then takes them. |
-| A job with `--rows N` commits only if the row counts of the files that it adds come to N. | Reading CSV, noticing a cut in the last line, and that whole input is accepted. |
-| A job doesn't claim a number until every commit since its base has also passed the check for expiry and for swept files. | That check itself, and telling it which jobs read or replace rows. So it's only tested that no later commit lists a swept leftover. |
-| No commit expires the latest manifest or one that stays pinned, or brings back one that has expired. Only an `unpin` of it removes a pin. | That readers refuse just the expired manifests, and working out `--days`. |
-| A sweep removes no file that's listed by a manifest which was unexpired in the snapshot that it loaded. It only removes files that a commit took out of the table or named as leftovers, and only after syncing the manifests. | That it loads the latest snapshot, that the sync is enough for a power cut, and which files are old enough to be leftovers. |
-| A sweep only succeeds if it has removed each file that it found on the disk and that only expired manifests list. | Finding the files, telling the program's names from others, and that they stay gone after a power cut. |
-| A sweep with `--dry-run` removes and commits nothing, and one without `--leftovers` commits nothing. | Passing on those options, and what it prints. |
-| The files that a job's manifest removes are still in the table after the last winner. | That only one job can win each number. |
-| A commit changes just the files, the rule, the cutoff and the pins that it names, and its checkpoint is that result. If its new files have new names, no file is listed twice, and the table gains and loses just those files' rows. | That the names are new, which rests on random job ids and on creating files exclusively. |
-| Before a job claims a number, it reads the manifest before that one again, and stops unless the expected job wrote it. | That it expects the right job, and so notices a table that was replaced while it ran. |
-| A job stops trying once it has won a number, and only reports a commit if its manifest got that number. | That a commit, or a manifest that a reader has seen, survives a power cut. |
-| Apart from a sweep, a job removes only its draft and row files that are named with its writer's id, and removes no row file once its manifest may have been committed. | That no other job has that id, and that it cleans up at all. |
-| Changing the rule writes no row file, and no command rewrites or replaces any existing file. | |
+| A row matches a filter just when SQL's logic says so, with nulls, lists and `not`. | |
+| Each row that a job writes goes once into a file of its own group, and reads back the same. | |
+| A scan that succeeds prints each matching row as often as it's stored, and no other row. Skipping files never hides one. | That it skips any file at all. |
+| A manifest loads as the same table, whichever checkpoint (a saved list of all its files) it's built from. | Finding the latest manifest. |
+| A tidy neither loses nor doubles a row, and changes nothing else. | Which files it chooses. |
+| A delete or an overwrite takes every matching row out of the files that it's given, and keeps each of their other rows. | That it's given all the table's files, and misses no match that a winner has moved. |
+| A job with `--rows N` commits only if its new rows come to N. | Noticing a cut in the last line. |
+| Changing the rule writes no row file. No command rewrites or replaces any existing file. | |
+
+**Racing and committing**
+
+| Proved | Only tested |
+|-|-|
+| Before a job commits, or says that there's nothing to change, every winner has passed its conflict check. That covers each `--read`, and the filter that it replaces. | |
+| The check refuses a winner that added or deleted a row which matches those filters, or that deleted from a file which this job is tidying. It finds no other conflict, except with a drop. | Telling the check which files are being tidied. |
+| The check refuses a winning drop just when the job's filters can't skip that file, or the job is tidying it. So a job passes only if the file couldn't have held a matching row. | Telling the check which files are being tidied, and that it skips just what `files --where` would. |
+| A commit only takes out files that are still in the table after the last winner. | |
+| A commit changes just the files, the rule, the cutoff and the pins that it names, and its checkpoint agrees. If its new files have new names, the table gains and loses just the rows of the files that it names. | That the names are new. |
+| A job stops trying once it has won a number, and only reports a commit if its manifest got that number. | |
+| Just before it commits, a job stops if the manifest before its own isn't by the job that it's told to expect. | That it's told which to expect, and so notices a table that was replaced while it ran. |
+| Apart from a sweep, a job removes only its own draft manifest and row files. It removes no row file once it may have committed. | That it cleans up at all. |
+
+**Drops and rollbacks**
+
+| Proved | Only tested |
+|-|-|
+| A drop takes out only the file that you named, and only after finding it missing, or of the wrong size or checksum. | That it stops if a rollback has brought the file back. |
+| A rollback's manifest has just the files of manifest N, and so just its rows, whichever jobs beat it. The rule, the cutoff and the pins don't change. | |
+| A rollback only commits while N hasn't expired. | Refusing an N that's after its base. |
+| A rollback writes no row file. It only brings back files that it has found to have the right size and checksum. | That it removes no row file, and that no sweep takes one that came back. |
+| A rollback's conflict check covers every row. In another job's check, it counts as adding or deleting all the rows of the files that come back or leave. | |
+
+**Expiry and sweeps**
+
+| Proved | Only tested |
+|-|-|
+| No commit expires the latest manifest, or one that stays pinned. A pin stays until it's unpinned, and an expired manifest stays expired. | That `expire`, `pin` and `unpin` record the cutoff or the pin that you asked for, and that readers refuse just the expired manifests. |
+| Before a job commits, every winner has been through the check for an expired base and for swept files. | That the check gives the right answer. So it's only tested that an expired base is a conflict, and that no job commits a file which was swept as a leftover. |
+| A sweep removes no file that an unexpired manifest lists, as of the manifest that it loaded. It only removes files that a commit took out of the table, or named as leftovers. | That it loads the latest manifest. Choosing the leftovers, by their names and ages, so that it spares any other file. |
+| A sweep only succeeds if it has removed each file that it found and that only expired manifests list. | Finding the files on the disk. |
+| A sweep with `--dry-run` removes and commits nothing. One without `--leftovers` commits nothing. | |
 
 Checked at run time:
 - Before any commit but a rollback, its new files must be just those that the job wrote and hasn't
